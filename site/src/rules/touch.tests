@@ -1,0 +1,27 @@
+import ./point { point }
+import ./samples { rectangle, some_outline, water_between }
+
+test "a corner that pokes into an edge touches there, whichever outline comes first" {
+  wall = rectangle(0.0, 0.0, 100.0, 100.0)
+  arrow =
+    Outline.of([point(97.0, 40.0), point(140.0, 20.0), point(140.0, 60.0)]) else panic("empty")
+  tip = point(97.0, 40.0)
+  expect touch(wall, arrow) == Touch { point: tip, normal: point(1.0, 0.0), depth: 3.0 }
+  expect touch(arrow, wall) == Touch { point: tip, normal: point(-1.0, 0.0), depth: 3.0 }
+}
+
+test "the thinnest strip of water keeps outlines apart" {
+  wall = rectangle(0.0, 0.0, 100.0, 100.0)
+  expect touch(wall, rectangle(100.0, 30.0, 40.0, 40.0)) is not none
+  expect touch(wall, rectangle(100.01, 30.0, 40.0, 40.0)) is none
+}
+
+test "it agrees with measuring the water from every corner to every edge" (one: Int, other: Int) {
+  (first, second) = (some_outline(one), some_outline(other))
+  gaps = first.corners.map(corner => water_between(second, corner))
+    + second.corners.map(corner => water_between(first, corner))
+  expect (touch(first, second) is not none) == gaps.has(0.0)
+  if touch(first, second) is some(found) {
+    expect water_between(first, found.point) + water_between(second, found.point) <= 1e-9
+  }
+}
