@@ -11,14 +11,14 @@ const area_per_kilo = 50.0
 
 // A plate is a pancake once it's this round and its rim is fully raised.
 pub const pancake_roundness = 0.82
-const rim_per_knock = 0.07
+const rim_per_knock = 0.06
 
 // Plates that meet more slowly than this only nudge each other.
 const knocking_speed = 9.0
-const seconds_between_knocks = 0.2
+const seconds_between_knocks = 0.1
 
 // No chip takes a corner that's farther from the blow than this share of the plate's mean radius.
-const longest_chip = 0.6
+const longest_chip = 0.8
 
 pub type Plate {
   pub readonly id: Int,
@@ -108,7 +108,7 @@ pub fn are_colliding(first: Plate, second: Plate, contact: Touch) -> Bool {
 fn chip_reach(outline: Outline, spot: Point) -> F64 {
   radius = outline.mean_radius()
   excess = distance(outline.center, spot) / radius - 1.0
-  radius * (0.16 + 1.3 * excess).clamp(0.0, longest_chip)
+  radius * (0.11 + 1.8 * excess).clamp(0.0, longest_chip)
 }
 
 // Returns the plate that two make by freezing together, or none if they don't touch.

@@ -4,6 +4,19 @@ import random { Rng }
 import ./outline { Outline }
 import ./point { Point, point, toward }
 
+// Shards of about this area, spread evenly round the origin as a sunflower's seeds are.
+pub fn scatter(edit rng: Rng, count: Int, area: F64) -> List<Outline> {
+  List.filled_by(
+    count,
+    at => shard(edit rng, sunflower(at, area), area * (0.55 + 0.9 * rng.float())),
+  )
+}
+
+pub fn sunflower(at: Int, area: F64) -> Point {
+  spot = toward(F64(at) * 2.39996) * (0.75 * (area * (F64(at) + 0.4)).sqrt())
+  spot.times(point(1.12, 0.92))
+}
+
 // A new plate, which has four to six sharp corners.
 pub fn shard(edit rng: Rng, center: Point, area: F64) -> Outline {
   polygon(

@@ -1,0 +1,157 @@
+// The whole pack of ice, and what one tick of calm or swell does to it.
+import math { tau }
+import random { Rng }
+import ./motion { Contact }
+import ./outline { Outline }
+import ./plate { Plate, area_for, joined }
+import ./point { Point, distance, point, toward }
+import ./shapes
+import ./swell { Swell }
+
+pub const ticks_per_second = 30
+pub const tick_seconds = 1.0 / F64(ticks_per_second)
+
+pub data Weather {
+  // How fast ice grows and freezes together, where 1 is usual.
+  cold: F64 = 1.0,
+
+  // The widest plate that can ride a full swell.
+  full_span: F64 = 125.0,
+
+  // The ice stops growing when all of it together could bear this much.
+  most_kilos: F64 = 2800.0,
+}
+
+// Something that can be seen and heard.
+pub type Event = knock(spot: Point) | join(spot: Point) | snap(spot: Point, crack: Point)
+
+pub type Sea {
+  pub readonly weather: Weather,
+  pub readonly plates: List<Plate>,
+  pub readonly swell: Swell = Swell {},
+
+  // For the ids of two plates that touch, how far they've frozen together, from 0 to 1.
+  pub readonly bonds: Map<(Int, Int), F64> = Map(),
+  next_id: Int,
+  rng: Rng,
+}
+
+pub fn Sea.new(weather: Weather, outlines: [Outline], seed: Int, rim: F64 = 0.0) -> Sea {
+  plates = List.filled_by(outlines.size, id => Plate(id, outlines[id], rim))
+  Sea { weather, plates, next_id: plates.size, rng: random.new(seed) }
+}
+
+pub fn Sea.safe_span(self) -> F64 { @swell.safe_span(@weather.full_span) }
+
+pub fn Sea.tick(edit self, is_raised: Bool) -> List<Event> {
+  contacts = @float(is_raised)
+  var events = List<Event>()
+  if not @swell.is_calm() { @knock(contacts, edit events) }
+  motion.bounce(edit @plates, contacts)
+  if @swell.is_calm() { @freeze(contacts, edit events) } else { @bonds.clear() }
+  @bend(edit events)
+  events
+}
+
+// A tick in which the swell dies away and the plates keep their shapes.
+pub fn Sea.rest(edit self) {
+  contacts = @float(false)
+  motion.bounce(edit @plates, contacts)
+  @bonds.clear()
+  for edit plate in @plates { plate.bend(F64.infinity(), tick_seconds) }
+}
+
+fn Sea.float(edit self, is_raised: Bool) -> List<Contact> {
+  @swell.advance(is_raised, tick_seconds)
+  for edit plate in @plates {
+    plate.drift(tick_seconds)
+    motion.carry(edit plate, @swell, tick_seconds)
+  }
+
+  motion.find_contacts(@plates)
+}
+
+fn Sea.knock(edit self, contacts: [Contact], edit events: List<Event>) {
+  for contact in contacts {
+    // Each is struck by the other as it was before either lost a corner.
+    (first, second) = (@plates[contact.first], @plates[contact.second])
+    on_first = @plates[contact.first].knock_against(second)
+    on_second = @plates[contact.second].knock_against(first)
+    if (on_first else on_second) is some(spot) { events.push(:knock(spot)) }
+  }
+}
+
+fn Sea.bend(edit self, edit events: List<Event>) {
+  safe_span = @safe_span()
+  for at in 0..@plates.size {
+    @plates[at].bend(safe_span, tick_seconds)
+    plate = @plates[at]
+    (behind, ahead) = plate.snapped(@swell, safe_span, @next_id) else continue
+    crack = plate.long_axis().perpendicular() * plate.outline.mean_radius()
+    events.push(:snap(plate.outline.center, crack))
+    @plates[at] = behind
+    @plates.push(ahead)
+    @next_id += 2
+  }
+}
+
+// How much a plate's radius gains in a second, in open water and the usual cold.
+const growth_rate = 1.5
+
+fn Sea.freeze(edit self, contacts: [Contact], edit events: List<Event>) {
+  room = 1.0 - @plates.sum(plate => plate.outline.area) / area_for(@weather.most_kilos)
+  if room > 0.0 {
+    pace = @weather.cold * min(3.0 * room, 1.0) * tick_seconds
+    for edit plate in @plates { plate.grow(growth_rate * pace) }
+    if @rng.chance(3.0 * pace) { @seed_plate() }
+  }
+
+  // A join moves plates in the list, which spoils the other contacts, so they wait for a tick.
+  if @tighten_bonds(contacts) is some(contact) and @join(contact) {
+    events.push(:join(contact.touch.point))
+  }
+}
+
+// Starts a tiny plate, if the spot that's drawn is open water.
+fn Sea.seed_plate(edit self) {
+  spot = toward(tau * @rng.float()).times(point(340.0, 270.0)) * @rng.float().sqrt()
+  if @plates.any(plate => distance(plate.outline.center, spot) < plate.outline.radius + 14.0) {
+    return
+  }
+
+  @plates.push(Plate(@next_id, shapes.shard(edit @rng, spot, area_for(4.0))))
+  @next_id += 1
+}
+
+// Returns a contact that has frozen solid. A bond is lost as soon as its plates part.
+fn Sea.tighten_bonds(edit self, contacts: [Contact]) -> Contact? {
+  var bonds = Map<(Int, Int), F64>(), solid: Contact? = none
+  for contact in contacts {
+    (first, second) = (@plates[contact.first], @plates[contact.second])
+    gain = @weather.cold * tick_seconds / seconds_to_join(first, second)
+    progress = (@bonds.get((first.id, second.id)) else 0.0) + gain
+    bonds[(first.id, second.id)] = progress
+    if progress >= 1.0 { solid = contact }
+  }
+
+  @bonds = bonds
+  solid
+}
+
+// Plates that lie side by side join sooner than those that meet tip to tip, and large ones and
+// raised rims take longer. The ids spread the times, so that the joins come one by one.
+fn seconds_to_join(first: Plate, second: Plate) -> F64 {
+  radii = first.outline.mean_radius() + second.outline.mean_radius()
+  apart = distance(first.outline.center, second.outline.center) / radii
+  luck = (F64(first.id) * 0.618 + F64(second.id) * 0.377).floor_mod(1.0)
+  rims = 1.0 + 0.25 * (first.rim + second.rim)
+  (1.8 + 2.4 * luck) * (0.4 + radii / 115.0) * max(apart, 0.8).powi(3) * rims
+}
+
+fn Sea.join(edit self, contact: Contact) -> Bool {
+  both = joined(@plates[contact.first], @plates[contact.second], @next_id) else return false
+  @plates[contact.first] = both
+  _ = @plates.remove(contact.second)
+  @next_id += 1
+  true
+}

@@ -1,0 +1,94 @@
+import ./samples { is_convex, rectangle, water_between }
+
+fn young_sea(seed: Int, count: Int = 14) -> Sea {
+  var rng = random.new(seed)
+  Sea(Weather {}, shapes.scatter(edit rng, count, area_for(50.0)), seed)
+}
+
+fn Sea.run(edit self, is_raised: Bool, seconds: Int) -> List<Event> {
+  var events = List<Event>()
+  for _ in 0..seconds * ticks_per_second { events.append(@tick(is_raised)) }
+
+  events
+}
+
+fn Sea.area(self) -> F64 { @plates.sum(plate => plate.outline.area) }
+
+test "a swell knocks shards into pancakes, and joins none" {
+  var sea = young_sea(1)
+  before = sea.area()
+  expect not sea.plates.any(plate => plate.is_pancake())
+  expect not sea.run(true, 25).any(event => event is :join(_))
+  expect 2 * sea.plates.count(plate => plate.is_pancake()) > sea.plates.size
+  expect sea.area() < before
+}
+
+test "a calm grows and joins plates, and does nothing else" {
+  var sea = young_sea(1)
+  before = sea.area()
+  events = sea.run(false, 12)
+  expect events.size >= 4 and events.all(event => event is :join(_))
+  expect sea.area() > 1.3 * before and not sea.plates.any(plate => plate.is_pancake())
+}
+
+test "a plate on its own keeps every corner in the highest swell" {
+  var sea = Sea(Weather { cold: 0.0 }, [rectangle(-30.0, -30.0, 60.0, 60.0)], 1)
+  expect not sea.run(true, 20).any(event => event is :knock(_))
+  expect sea.plates[0].outline.corners.size == 4
+}
+
+test "a full swell breaks a sheet until its pieces are narrow enough" {
+  var sea = Sea(Weather {}, [rectangle(-150.0, -100.0, 300.0, 200.0)], 1)
+  _ = sea.run(true, 20)
+  expect sea.plates.size >= 8 and sea.plates.all(plate => plate.outline.span <= 125.0)
+}
+
+// Checks one tick against the brief from outside, by comparing the plates before and after it.
+fn expect_lawful(before: Sea, after: Sea, events: [Event]) {
+  var floated = copy before.plates
+  for edit plate in floated { plate.drift(tick_seconds) }
+
+  for plate in floated {
+    if after.plates.first_where(other => other.id == plate.id) is some(now) {
+      if after.swell.is_calm() {
+        expect now.outline.roundness().is_near(plate.outline.roundness(), 1e-9)
+      } else {
+        for corner in plate.outline.corners {
+          expect now.outline.corners.has(corner) or is_near_another(corner, plate, floated)
+        }
+      }
+    } else if after.swell.is_calm() {
+      expect events.any(event => event is :join(spot) and water_between(plate.outline, spot) < 1e-6)
+    } else {
+      expect plate.outline.span > after.safe_span()
+    }
+  }
+}
+
+fn is_near_another(corner: Point, owner: Plate, plates: [Plate]) -> Bool {
+  reach = 0.8 * owner.outline.mean_radius()
+  plates.any(other => other.id != owner.id and water_between(other.outline, corner) <= reach)
+}
+
+type Seconds = Int where 0 <= it <= 4
+
+test "whatever the rhythm, corners go only beside another plate, and joins are at a touch" (
+  seed: Int,
+  spells: [Seconds; 4],
+) {
+  set_time_limit(120s)
+
+  var sea = young_sea(seed, count: 6)
+  for at, seconds in spells {
+    for _ in 0..seconds * ticks_per_second {
+      before = sea
+      events = sea.tick(at % 2 == 1)
+      expect_lawful(before, sea, events)
+    }
+
+    expect sea.plates.all(
+      plate => is_convex(plate.outline) and plate.outline.center.length() < 600.0
+    )
+    expect Set.of(sea.plates.map(plate => plate.id)).size == sea.plates.size
+  }
+}
