@@ -11,7 +11,7 @@ const area_per_kilo = 50.0
 
 // A plate is a pancake once it's this round and its rim is fully raised.
 pub const pancake_roundness = 0.82
-const rim_per_knock = 0.06
+const rim_per_knock = 0.04
 
 // Plates that meet more slowly than this only nudge each other.
 const knocking_speed = 9.0

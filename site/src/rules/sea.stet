@@ -96,7 +96,7 @@ fn Sea.bend(edit self, edit events: List<Event>) {
 }
 
 // How much a plate's radius gains in a second, in open water and the usual cold.
-const growth_rate = 1.5
+const growth_rate = 1.1
 
 fn Sea.freeze(edit self, contacts: [Contact], edit events: List<Event>) {
   room = 1.0 - @plates.sum(plate => plate.outline.area) / area_for(@weather.most_kilos)
@@ -145,7 +145,7 @@ fn seconds_to_join(first: Plate, second: Plate) -> F64 {
   apart = distance(first.outline.center, second.outline.center) / radii
   luck = (F64(first.id) * 0.618 + F64(second.id) * 0.377).floor_mod(1.0)
   rims = 1.0 + 0.25 * (first.rim + second.rim)
-  (1.8 + 2.4 * luck) * (0.4 + radii / 115.0) * max(apart, 0.8).powi(3) * rims
+  (2.4 + 4.0 * luck) * (0.4 + radii / 115.0) * max(apart, 0.8).powi(3) * rims
 }
 
 fn Sea.join(edit self, contact: Contact) -> Bool {

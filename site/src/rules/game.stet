@@ -1,0 +1,83 @@
+// One level in play: the sea, the party that's on its way, and how it ends.
+import ./levels { Level }
+import ./sea { Event, Sea, ticks_per_second }
+import ./seals { Party }
+import ./seating { Places, is_fair, seat }
+
+pub type Stage = waiting | approaching | arrived
+
+// What it takes to earn the second star and the third.
+pub const fine_roundness = 0.88
+pub const seconds_to_spare = 20
+
+// Each Bool is a star, and there are none unless every seal has a place.
+pub data Stars { all_rest: Bool, is_round: Bool, is_early: Bool }
+
+pub type Game {
+  pub readonly level: Level,
+  pub readonly party: Party,
+  pub readonly sea: Sea,
+  pub readonly stage: Stage = :waiting,
+  pub readonly ticks_left: Int,
+}
+
+pub fn Game.new(level: Level) -> Game {
+  Game {
+    level,
+    party: level.party(),
+    sea: level.sea(),
+    ticks_left: level.seconds * ticks_per_second,
+  }
+}
+
+pub fn Game.begin(edit self) {
+  if @stage == :waiting { @stage = :approaching }
+}
+
+// The ice only changes shape while the party is on its way, so its places are settled once it's
+// here.
+pub fn Game.tick(edit self, is_raised: Bool) -> List<Event> {
+  if @stage != :approaching {
+    @sea.rest()
+    return []
+  }
+
+  @ticks_left -= 1
+  if @ticks_left <= 0 { @stage = :arrived }
+  @sea.tick(is_raised)
+}
+
+// The plate that each seal would choose now, by its position in the sea.
+pub fn Game.places(self) -> Places {
+  claim is_fair(@party, @sea.plates.map(plate => plate.as_raft()), result)
+
+  seat(@party, @sea.plates.map(plate => plate.as_raft()))
+}
+
+pub fn Game.has_room_for_all(self) -> Bool { not @places().has(none) }
+
+// The party can be called in early, but only if nobody would be left in the water.
+pub fn Game.call_in(edit self) {
+  claim @stage == old @stage or (@stage == :arrived and (old self).has_room_for_all())
+  claim identical(@sea, old @sea)
+
+  if @stage == :approaching and @has_room_for_all() { @stage = :arrived }
+}
+
+pub fn Game.seconds_left(self) -> Int { @ticks_left.ceil_div(ticks_per_second) }
+
+// The roundness of the least round plate that a seal has chosen.
+pub fn Game.least_roundness(self) -> F64? {
+  @places().filter_map(place => @sea.plates[try place].outline.roundness()).min()
+}
+
+pub fn Game.stars(self) -> Stars {
+  all_rest = @has_room_for_all()
+  Stars {
+    all_rest,
+    is_round: all_rest and (@least_roundness() else 0.0) >= fine_roundness,
+    is_early: all_rest and @seconds_left() >= seconds_to_spare,
+  }
+}
+
+pub fn Stars.count(self) -> Int { [@all_rest, @is_round, @is_early].count(is_won => is_won) }

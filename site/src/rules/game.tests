@@ -1,0 +1,61 @@
+import random
+import ./plate { area_for }
+import ./point { point }
+import ./sea { Weather }
+import ./shapes
+
+// A game whose ice is a row of plates with full rims, each given as its kilos and its stretch.
+fn game_with(party: Party, plates: [(F64, F64)], seconds: Int) -> Game {
+  var rng = random.new(1)
+  outlines = List.filled_by(plates.size, at => {
+    (kilos, stretch) = plates[at]
+    shapes.polygon(edit rng, point(150.0 * F64(at), 0.0), area_for(kilos), 40, stretch)
+  })
+
+  sea = Sea(Weather {}, outlines, 1, rim: 1.0)
+  Game {
+    level: :first_ice,
+    party,
+    sea,
+    stage: :approaching,
+    ticks_left: seconds * ticks_per_second,
+  }
+}
+
+test "the clock waits for the game to begin, and the party arrives when it runs out" {
+  var game = Game(:first_ice)
+  _ = game.tick(true)
+  expect game.seconds_left() == 60 and game.sea.swell.height == 0.0
+  game.begin()
+  for _ in 0..60 * ticks_per_second - 1 { _ = game.tick(false) }
+
+  expect game.stage == :approaching and game.seconds_left() == 1
+  _ = game.tick(false)
+  game.begin()
+  expect game.stage == :arrived and game.seconds_left() == 0
+}
+
+test "a party can't be called in while one of them has no place" {
+  var game = game_with(Party([:pup, :harp]), [(100.0, 1.0), (90.0, 1.0)], 30)
+  game.call_in()
+  expect game.stage == :approaching and game.places() == [none, 1]
+  expect game.stars().count() == 0
+}
+
+test "the second star goes by the chosen plates alone, and the third by the clock" {
+  // A stretch of 1.18 makes a pancake that's 85% round.
+  (fine, oval) = (1.0, 1.18)
+  party = Party([:pup])
+  expect game_with(party, [(40.0, fine), (90.0, oval)], 20).stars()
+    == Stars { all_rest: true, is_round: true, is_early: true }
+  expect game_with(party, [(90.0, fine), (40.0, oval)], 19).stars()
+    == Stars { all_rest: true, is_round: false, is_early: false }
+}
+
+test "once the party has arrived, nothing changes its places or its stars" {
+  var game = game_with(Party([:pup, :ringed]), [(70.0, 1.0), (40.0, 1.0), (65.0, 1.0)], 30)
+  game.call_in()
+  for _ in 0..60 * ticks_per_second { expect game.tick(true).is_empty() }
+
+  expect game.stage == :arrived and game.places() == [2, 1] and game.stars().count() == 3
+}
