@@ -20,7 +20,12 @@ pub data Swell { height: F64 = 0.0, phase: F64 = 0.0 }
 pub fn Swell.advance(edit self, is_raised: Bool, seconds: F64) {
   change = if is_raised { seconds / seconds_to_rise } else { -seconds / seconds_to_fall }
   @height = (@height + change).clamp(0.0, 1.0)
-  @phase += tau * seconds / seconds_per_wave
+  @phase = @after(seconds).phase
+}
+
+// The same waves, a little farther on.
+pub fn Swell.after(self, seconds: F64) -> Swell {
+  Swell { ..self, phase: @phase + tau * seconds / seconds_per_wave }
 }
 
 pub fn Swell.is_calm(self) -> Bool { @height < calm_height }

@@ -1,0 +1,50 @@
+// The canvas, and the loop that moves the game on and draws it.
+import browser
+import page
+import ./drawing/camera { Frame }
+import ./drawing/scene { Scene }
+import ./play
+import ./rules/point { Point, point }
+
+// A hidden tab gets no frames, so a long gap counts as a short one.
+const longest_frame_ms = 260.0
+
+pub view Picture() {
+  <canvas
+    role="img"
+    aria-label="A cold sea with {play.game.sea.plates.size.with_noun("plate", "plates")} of ice"
+    on.mount={await animate(element)}
+  ></canvas>
+}
+
+fn animate(canvas: HTMLCanvasElement) {
+  pen = canvas.get_context("2d") else return
+  var last_frame = await Window.next_frame()
+  var scene = Scene(open_frame(), play.game)
+  loop {
+    now = await Window.next_frame()
+    seconds = (now - last_frame).clamp(0.0, longest_frame_ms) / 1000.0
+    last_frame = now
+    _ = play.advance(seconds)
+    scene.advance(open_frame(), play.game, seconds)
+    scene.draw(pen, fit_to_screen(canvas, pen), play.game, play.lag)
+  }
+}
+
+// The canvas fills the window, and the layout leaves an empty element where the ice should be.
+fn open_frame() -> Frame {
+  box = page.rect("#pool") else panic("the page has no pool")
+  size = point(box.width, box.height)
+  Frame { center: point(box.x, box.y) + size / 2.0, size }
+}
+
+// Gives the canvas the screen's own pixels, and returns its size in CSS pixels.
+fn fit_to_screen(canvas: HTMLCanvasElement, pen: CanvasRenderingContext2D) -> Point {
+  size = point(F64(canvas.client_width), F64(canvas.client_height))
+  density = min(window.device_pixel_ratio, 2.0)
+  (width, height) = ((size.x * density).to_int_clamped(1), (size.y * density).to_int_clamped(1))
+  if canvas.width != width { canvas.width = width }
+  if canvas.height != height { canvas.height = height }
+  pen.set_transform(density, 0, 0, density, 0, 0)
+  size
+}
