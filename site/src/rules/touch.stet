@@ -11,10 +11,13 @@ pub fn touch(first: Outline, second: Outline) -> Touch? {
   reach = first.radius + second.radius
   if (second.center - first.center).length_squared() > reach * reach { return none }
 
-  into_first = deepest_corner(second, first)
-  into_second = deepest_corner(first, second) else return into_first
-  if into_first is some(found) and found.depth >= into_second.depth { return found }
-  Touch { ..into_second, normal: -into_second.normal }
+  (spot, _) = try deeper(deepest_corner(second, first), deepest_corner(first, second))
+  (out_of_first, out_of_second) = (way_out(first, second), way_out(second, first))
+  if out_of_first.depth <= out_of_second.depth {
+    Touch { point: spot, normal: out_of_first.direction, depth: out_of_first.depth }
+  } else {
+    Touch { point: spot, normal: -out_of_second.direction, depth: out_of_second.depth }
+  }
 }
 
 // The spot is a corner of one outline, and lies on the other.
@@ -31,35 +34,57 @@ spec fn covers(outline: Outline, spot: Point) -> Bool {
   every at in 0..outline.corners.size { depth_behind_edge(outline, at, spot) >= 0.0 }
 }
 
-// Finds the corner of `guest` that's farthest into `host`.
-fn deepest_corner(guest: Outline, host: Outline) -> Touch? {
-  claim if result is some(found) { has_corner(guest, found.point) and covers(host, found.point) }
+// A corner that lies on another outline, and how far it is from that one's edge.
+type Sunk = (Point, F64)
 
-  var deepest: Touch? = none
+fn deeper(one: Sunk?, other: Sunk?) -> Sunk? {
+  (_, depth) = one else return other
+  if other is some((_, other_depth)) and other_depth > depth { other } else { one }
+}
+
+fn deepest_corner(guest: Outline, host: Outline) -> Sunk? {
+  claim if result is some((spot, _)) { has_corner(guest, spot) and covers(host, spot) }
+
+  var deepest: Sunk? = none
   for corner in guest.corners {
     if (corner - host.center).length_squared() > host.radius * host.radius { continue }
-    found = way_out(host, corner) else continue
-    if deepest is some(best) and best.depth >= found.depth { continue }
-    deepest = found
+    if depth_in(host, corner) is some(depth) { deepest = deeper(deepest, (corner, depth)) }
   }
 
   deepest
 }
 
-// The shortest way from the spot out of the outline, or none if the spot isn't on it.
-fn way_out(outline: Outline, spot: Point) -> Touch? {
+// Returns none if the spot isn't on the outline.
+fn depth_in(outline: Outline, spot: Point) -> F64? {
   claim (result is not none) == covers(outline, spot)
-  claim if result is some(found) { identical(found.point, spot) }
 
-  var nearest = 0, least = F64.infinity()
+  var least = F64.infinity()
   for at in 0..outline.corners.size {
     depth = depth_behind_edge(outline, at, spot)
     if not (depth >= 0.0) { return none }
-    if depth < least { (nearest, least) = (at, depth) }
+    least = min(least, depth)
   }
 
-  edge = outline.corner_after(nearest) - outline.corners[nearest]
-  Touch { point: spot, normal: -edge.perpendicular() / edge.length(), depth: least }
+  least
+}
+
+data Exit { direction: Point, depth: F64 }
+
+// The shortest slide that takes all of `guest` past one of the edges of `host`.
+fn way_out(host: Outline, guest: Outline) -> Exit {
+  var shortest = Exit { direction: origin, depth: F64.infinity() }
+  for at, start in host.corners {
+    inward = (host.corner_after(at) - start).perpendicular().normalize_or_zero()
+    var depth = 0.0
+    for corner in guest.corners {
+      depth = max(depth, inward.dot(corner - start))
+      if depth >= shortest.depth { break }
+    }
+
+    if depth < shortest.depth { shortest = Exit { direction: -inward, depth } }
+  }
+
+  shortest
 }
 
 // How far the spot is inside the edge that starts at this corner. Outside, it's negative.

@@ -25,3 +25,8 @@ test "it agrees with measuring the water from every corner to every edge" (one: 
     expect water_between(first, found.point) + water_between(second, found.point) <= 1e-9
   }
 }
+
+test "plates that meet face to face are parted face to face, though a corner is near a side" {
+  found = touch(rectangle(0.0, 0.0, 100.0, 100.0), rectangle(90.0, 1.0, 100.0, 100.0))
+  expect found?.normal == point(1.0, 0.0) and found?.depth == 10.0
+}
