@@ -4,8 +4,10 @@ import ../rules/game { Game }
 import ../rules/point { Point, origin }
 import ./camera { Camera, Frame }
 import ./ice
+import ./labels
 import ./pen { Pen }
 import ./sky { sky_over }
+import ./swimmers
 import ./water
 
 pub type Scene { camera: Camera }
@@ -30,9 +32,15 @@ pub fn Scene.draw(self, pen: Pen, size: Point, game: Game, lag: F64) {
   poses = plates.map(plate => ice.pose_of(plate, swell, lag))
   bounds = water.Bounds { low: @camera.to_sea(origin), high: @camera.to_sea(size) }
   water.draw(pen, bounds, swell, sky_over(game.level))
+  seals = swimmers.locate(game, poses, @camera.pack, lag)
+  for seal in seals.filter(seal => not seal.is_on_ice()) { swimmers.draw_in_water(pen, seal) }
+
   for at, plate in plates { ice.draw_underside(pen, plate, poses[at]) }
 
   for at, plate in plates { ice.draw_top(pen, plate, poses[at]) }
+
+  if game.stage != :arrived { labels.draw(pen, game, poses, @camera.zoom) }
+  for seal in seals.filter(seal => seal.is_on_ice()) { swimmers.draw_on_ice(pen, seal) }
 
   pen.restore()
 }

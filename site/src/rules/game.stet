@@ -19,6 +19,7 @@ pub type Game {
   pub readonly sea: Sea,
   pub readonly stage: Stage = :waiting,
   pub readonly ticks_left: Int,
+  ticks_here: Int = 0,
 }
 
 pub fn Game.new(level: Level) -> Game {
@@ -38,6 +39,7 @@ pub fn Game.begin(edit self) {
 // here.
 pub fn Game.tick(edit self, is_raised: Bool) -> List<Event> {
   if @stage != :approaching {
+    if @stage == :arrived { @ticks_here += 1 }
     @sea.rest()
     return []
   }
@@ -65,6 +67,12 @@ pub fn Game.call_in(edit self) {
 }
 
 pub fn Game.seconds_left(self) -> Int { @ticks_left.ceil_div(ticks_per_second) }
+
+// How much of the party's journey is left, from 1 down to 0.
+pub fn Game.share_left(self) -> F64 { F64(@ticks_left) / F64(@level.seconds * ticks_per_second) }
+
+// How long ago the party arrived.
+pub fn Game.seconds_here(self) -> F64 { F64(@ticks_here) / F64(ticks_per_second) }
 
 // The roundness of the least round plate that a seal has chosen.
 pub fn Game.least_roundness(self) -> F64? {

@@ -1,0 +1,130 @@
+// The seals on the canvas. They circle ever closer to the ice, and then haul out, heaviest first.
+import browser
+import math { pi, tau }
+import ../rules/game { Game }
+import ../rules/plate { area_for }
+import ../rules/point { Point, point, toward }
+import ../rules/seals { Seal }
+import ./ice { Pose }
+import ./pen { Pen, add_circle, ease, noise, stroke_path }
+import ./seal_art { Part }
+
+const seconds_between_turns = 0.22
+const seconds_to_land = 1.5
+
+// `landing` runs from 0, as it leaves the ring, to 1, when it's lying on its plate. `beat` is an
+// angle that times its strokes and its breaths.
+pub data Swimmer { seal: Seal, spot: Point, bearing: F64, landing: F64, beat: F64 }
+
+pub fn Swimmer.is_on_ice(self) -> Bool { @landing > 0.72 }
+
+// Where every seal is. `pack` is half the size of the ice, and `poses` has one pose for each plate.
+pub fn locate(game: Game, poses: [Pose], pack: Point, lag: F64) -> List<Swimmer> {
+  (places, phase) = (game.places(), game.sea.swell.after(lag).phase)
+  ring = pack * (1.0 + 0.14 * game.share_left()) + point(30.0, 26.0)
+  var swimmers = List<Swimmer>(), angle = 0.45 + 0.04 * phase
+  for turn, seal in game.party.seals {
+    angle -= 0.3 * size_of(seal)
+    var swimmer = on_ring(seal, ring * (1.0 + 0.07 * F64(turn % 2)), angle, phase + 2.3 * F64(turn))
+    if game.stage == :arrived and places[turn] is some(at) {
+      waited = game.seconds_here() + lag - seconds_between_turns * F64(turn)
+      bearing = game.sea.plates[at].bearing + tau * noise(turn, 5)
+      swimmer.haul_out(poses[at].center, bearing, waited / seconds_to_land)
+    }
+
+    swimmers.push(swimmer)
+  }
+
+  swimmers
+}
+
+fn on_ring(seal: Seal, ring: Point, angle: F64, beat: F64) -> Swimmer {
+  course = toward(angle).perpendicular().times(ring)
+  bearing = course.y.atan2(course.x) + 0.1 * beat.sin()
+  Swimmer { seal, spot: toward(angle).times(ring), bearing, landing: 0.0, beat }
+}
+
+fn Swimmer.haul_out(edit self, plate: Point, resting_bearing: F64, progress: F64) {
+  course = plate - @spot
+  inbound = turned_toward(@bearing, course.y.atan2(course.x), ease(5.0 * progress))
+  @bearing = turned_toward(inbound, resting_bearing, ease(2.0 * progress - 1.6))
+  @spot = @spot.mix(plate, ease(progress))
+  @landing = progress.clamp(0.0, 1.0)
+}
+
+fn turned_toward(from: F64, to: F64, share: F64) -> F64 {
+  from + ((to - from + pi).floor_mod(tau) - pi) * share
+}
+
+// The scale at which a seal just fits the smallest plate that would bear it.
+pub fn size_of(seal: Seal) -> F64 { (area_for(F64(seal.kilos)) / pi).sqrt() / 54.0 }
+
+fn enter(pen: Pen, spot: Point, bearing: F64, scale: F64) {
+  pen.save()
+  pen.translate(spot.x, spot.y)
+  pen.rotate(bearing)
+  pen.scale(scale, scale)
+}
+
+pub fn draw_in_water(pen: Pen, swimmer: Swimmer) {
+  enter(pen, swimmer.spot, swimmer.bearing, size_of(swimmer.seal))
+  for ripple in 0..3 {
+    spread = (0.2 * swimmer.beat + F64(ripple) / 3.0).floor_mod(1.0)
+    pen.begin_path()
+    pen.arc(30.0 - 80.0 * spread, 0, 24.0 + 26.0 * spread, -1.2, 1.2)
+    stroke_path(pen, "#d8f6ff", 2.2, 0.4 * (1.0 - spread) * ease(6.0 * spread))
+  }
+
+  draw_body(pen, swimmer.seal, wag: 0.35 * (2.0 * swimmer.beat).sin(), is_dozing: false)
+
+  pen.restore()
+}
+
+pub fn draw_on_ice(pen: Pen, swimmer: Swimmer) {
+  hop = 1.0 + 0.25 * (pi * (swimmer.landing - 0.72) / 0.28).sin()
+  scale = size_of(swimmer.seal) * hop * (1.0 + 0.012 * (0.5 * swimmer.beat).sin())
+  draw_shadow(pen, swimmer.spot + point(-2.0, 3.5) * hop, swimmer.bearing, scale)
+  enter(pen, swimmer.spot, swimmer.bearing, scale)
+  is_dozing = swimmer.landing >= 1.0 and (0.11 * swimmer.beat).sin() > 0.45
+  draw_body(pen, swimmer.seal, wag: 0.16 * (0.6 * swimmer.beat).sin(), is_dozing)
+  pen.restore()
+}
+
+fn draw_shadow(pen: Pen, spot: Point, bearing: F64, scale: F64) {
+  enter(pen, spot, bearing, scale)
+  pen.global_alpha = 1.0
+  pen.fill_style = "#a5c8dc"
+  for path in seal_art.silhouette() { pen.fill(Path2D(path)) }
+
+  pen.restore()
+}
+
+// Just the head, the right way up.
+pub fn draw_face(pen: Pen, seal: Seal, center: Point, radius: F64) {
+  enter(pen, center, pi / 2.0, radius / 16.8)
+  pen.translate(-33, 0)
+  pen.global_alpha = 1.0
+  for part in seal_art.face(seal, is_dozing: false) { draw_part(pen, part) }
+
+  pen.restore()
+}
+
+fn draw_body(pen: Pen, seal: Seal, wag: F64, is_dozing: Bool) {
+  pen.global_alpha = 1.0
+  enter(pen, point(-34.0, 0.0), wag, 1.0)
+  pen.translate(34, 0)
+  draw_part(pen, seal_art.tail_of(seal))
+  pen.restore()
+  for part in seal_art.parts_of(seal, is_dozing) { draw_part(pen, part) }
+}
+
+fn draw_part(pen: Pen, part: Part) {
+  if part.width == 0.0 {
+    pen.fill_style = part.color
+    pen.fill(Path2D(part.path))
+  } else {
+    pen.stroke_style = part.color
+    pen.line_width = part.width
+    pen.stroke(Path2D(part.path))
+  }
+}
