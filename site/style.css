@@ -2,6 +2,38 @@
 
 @palette { color: #3fb4d0 }
 
+:root {
+  --font-size: 15px;
+  --serif: "Iowan Old Style", "Palatino Linotype", Palatino, Georgia, serif;
+  --glass: #061a28e0;
+  --edge: 1px solid #ffffff21;
+  --dim: #a3c1cf;
+  --gold: #ffc247;
+  --coral: #ff9c7d;
+}
+
 body { margin: 0; background: #05202f; }
-main { position: fixed; inset: 0; display: grid; grid-template-rows: auto 1fr auto; }
-canvas { position: absolute; inset: 0; z-index: -1; width: 100%; height: 100%; }
+
+/* The canvas fills the window, and #pool is the part of it that the ice is kept in. */
+main {
+  position: fixed;
+  inset: 0;
+  display: grid;
+  grid-template: "panel pool" minmax(0, 1fr) "panel dock" auto / min(19.5rem, 36vw) minmax(0, 1fr);
+  color: #f2fafd;
+  user-select: none;
+  -webkit-user-select: none;
+  -webkit-touch-callout: none;
+  -webkit-tap-highlight-color: transparent;
+}
+canvas { position: absolute; inset: 0; z-index: -1; width: 100%; height: 100%; touch-action: none; }
+#pool { grid-area: pool; margin-top: 0.6rem; pointer-events: none; }
+
+button { min-height: 2.6rem; padding-inline: 1.2rem; font-weight: 600; border-radius: 2rem; }
+button:where(:not(.primary, .ghost)) { background: #ffffff14; border-color: #ffffff38; }
+button.primary { color: #06293b; background: #e9f8fd; border-color: transparent; }
+button.primary:hover { background: white; }
+
+@media (max-width: 760px) and (orientation: portrait) {
+  main { grid-template: "panel" auto "pool" minmax(0, 1fr) "dock" auto / minmax(0, 1fr); }
+}

@@ -1,13 +1,15 @@
 // A Pan of Ice: raise and calm a swell, so that young ice becomes pancakes for a party of seals.
+import ./dock { Dock }
+import ./panel { Panel }
 import ./picture { Picture }
 import ./play
 
 view Page() {
   <main class="dark" on.keydown={press_key(event)} on.keyup={release_key(event)}>
     <Picture/>
-    <h1>"A Pan of Ice"</h1>
+    <Panel/>
     <div id="pool"></div>
-    <button on.click={play.begin()}>"Begin"</button>
+    <Dock/>
   </main>
 }
 

@@ -1,12 +1,83 @@
-import test_tabs { css, open_tab, wait }
+import test_tabs { becomes_true, css, role, wait }
+import ./visits { first_level, is_raised, seconds_left, swell_button, visit }
 
-test "the canvas shows pale ice in the middle of dark water" with test_tabs {
-  tab = open_tab("/")
-  tab.resize(800, 600)
-  wait(500ms)
-  expect tab.attribute(css("canvas"), "aria-label") == "A cold sea with 34 plates of ice"
-  expect tab.color_at(css("canvas"), 10.0, 500.0).r < 40
-  expect any step in 0..20 {
-    tab.color_at(css("canvas"), 350.0 + 5.0 * F64(step), 330.0).r > 90
-  }
+with test_tabs
+
+test "a level shows its party, and its clock waits for Begin" {
+  tab = visit()
+  wait(3s)
+  expect tab.texts(css(".name")) == List.filled(5, "Pup")
+    and tab.texts(css(".weight"))[0] == "30 kg"
+  expect tab.texts(css(".place")) == List.filled(5, "no place yet") and seconds_left(tab) == 60
+  tab.press("space")
+  wait(10.5s)
+  expect seconds_left(tab) == 50
+}
+
+test "holding Space wins the first level, and the next one opens" {
+  tab = first_level()
+  expect tab.is_disabled("Call them in") and tab.is_visible("Calm: ice grows and joins")
+  tab.key_down("space")
+  expect becomes_true(20s, () => tab.is_enabled("Call them in"))
+  expect tab.is_visible("Swell: corners chip, wide plates snap") and tab.count(css(".placed")) == 5
+  tab.key_up("space")
+  tab.click("Call them in")
+  wait(3s)
+  expect tab.is_visible("Every seal is resting") and tab.is_visible(role(:img, "2 of 3 stars"))
+  tab.click("Next level")
+  expect tab.texts(css("h1")) == ["Mothers"]
+  expect tab.texts(css(".weight")) == ["90 kg", "90 kg", "90 kg", "30 kg", "30 kg", "30 kg"]
+}
+
+test "doing nothing leaves everyone swimming, and the level can be played again" {
+  set_time_limit(120s)
+
+  tab = first_level()
+  wait(64s)
+  expect tab.is_visible("5 seals are still swimming") and tab.is_visible(role(:img, "0 of 3 stars"))
+  expect tab.texts(css(".place")) == List.filled(5, "left swimming")
+    and not tab.is_visible("Next level")
+  tab.click("Play again")
+  expect seconds_left(tab) == 60 and tab.is_visible("Begin")
+}
+
+test "the swell stays up until the last thing that holds it lets go" {
+  tab = first_level()
+  tab.point_at(swell_button, 20.0, 20.0)
+  tab.pointer_down()
+  expect is_raised(tab)
+  tab.key_down("space")
+  tab.point_at(css("h1"), 5.0, 5.0)
+  tab.pointer_up()
+  expect is_raised(tab)
+  tab.key_up("space")
+  expect not is_raised(tab)
+}
+
+test "the sea itself can be held, and a touch that's canceled lets go" {
+  tab = first_level()
+  tab.finger_down(css("canvas"), 600.0, 200.0)
+  expect is_raised(tab)
+  tab.cancel_touch()
+  expect not is_raised(tab)
+}
+
+test "Enter holds the swell button, but the other mouse button doesn't" {
+  tab = first_level()
+  tab.key_down("enter")
+  expect is_raised(tab)
+  tab.key_up("enter")
+  tab.right_click(swell_button)
+  expect not is_raised(tab)
+}
+
+test "Space that's still held when the seals arrive doesn't skip the result" {
+  tab = first_level()
+  tab.key_down("space")
+  expect becomes_true(20s, () => tab.is_enabled("Call them in"))
+  tab.click("Call them in")
+  wait(3s)
+  tab.key_repeat("space")
+  tab.key_up("space")
+  expect tab.is_visible("Every seal is resting")
 }

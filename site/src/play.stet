@@ -1,5 +1,6 @@
 // The game that's on the page, and the player's hold on it.
 import ./rules/game { Game }
+import ./rules/levels { Level }
 import ./rules/sea { Event, tick_seconds }
 
 // Several things may hold the swell up at once, and it only falls when the last lets go.
@@ -8,18 +9,33 @@ pub type Hold = key(name: Text) | pointer(id: Int)
 pub var game = Game(:first_ice)
 var holds = List<Hold>()
 
+// It changes whenever the game is replaced by a new one.
+pub var attempt = 0
+
 // The seconds that have passed since the game's last tick.
 pub var lag = 0.0
 
 pub live is_running = @game.stage == :approaching
 pub live is_raised = @is_running and not @holds.is_empty()
 
+pub fn open(level: Level) {
+  @game = Game(level)
+  @holds.clear()
+  @attempt += 1
+}
+
 pub fn begin() { @game.begin() }
+
+pub fn call_in() { @game.call_in() }
 
 pub fn is_held_by(hold: Hold) -> Bool { @holds.has(hold) }
 
 pub fn press(hold: Hold) {
   if @is_running and not @holds.has(hold) { @holds.push(hold) }
+}
+
+pub fn press_pointer(event: PointerEvent) {
+  if event.button == 0 { press(:pointer(event.id)) }
 }
 
 pub fn release(hold: Hold) { @holds.retain(other => other != hold) }

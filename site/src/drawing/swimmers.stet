@@ -28,7 +28,7 @@ pub fn locate(game: Game, poses: [Pose], pack: Point, lag: F64) -> List<Swimmer>
     var swimmer = on_ring(seal, ring * (1.0 + 0.07 * F64(turn % 2)), angle, phase + 2.3 * F64(turn))
     if game.stage == :arrived and places[turn] is some(at) {
       waited = game.seconds_here() + lag - seconds_between_turns * F64(turn)
-      bearing = game.sea.plates[at].bearing + tau * noise(turn, 5)
+      bearing = pi / 2.0 + 2.4 * (noise(turn, 5) - 0.5)
       swimmer.haul_out(poses[at].center, bearing, waited / seconds_to_land)
     }
 

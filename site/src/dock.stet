@@ -1,0 +1,100 @@
+// The controls along the bottom, which change with the stage of the game.
+import icons { Icon }
+import ./play
+import ./rules/advice { advice }
+import ./words
+
+// A player who's still tapping as the seals arrive mustn't press a button that they haven't seen.
+const seconds_before_verdict = 2.5
+
+pub view Dock() {
+  <footer>
+    match play.game.stage {
+      :waiting => <Briefing/>
+      :approaching => <Helm/>
+      :arrived => if play.game.seconds_here() >= seconds_before_verdict { <Verdict/> }
+    }
+  </footer>
+}
+
+view Briefing() {
+  <section class="notice">
+    <p>{words.briefing(play.game.level)}</p>
+    <button class="primary" autofocus on.click={play.begin()}>"Begin"</button>
+  </section>
+}
+
+view Helm() {
+  var hint = words.hint(advice(play.game))
+
+  // Advice can change at every tick, which would be too fast to read.
+  task renew_hint {
+    loop {
+      await sleep(400ms)
+      @hint = words.hint(advice(play.game))
+    }
+  }
+
+  <p class="hint" role="status">{@hint}</p>
+  <div class="buttons">
+    <SwellButton/>
+    <button class="call" disabled={not play.game.has_room_for_all()} on.click={play.call_in()}>
+      <Icon name={icons.megaphone}/>"Call them in"
+    </button>
+  </div>
+}
+
+view SwellButton() {
+  live swell = play.game.sea.swell
+
+  <button
+    class="swell"
+    autofocus
+    aria-label="Hold for swell"
+    aria-pressed={play.is_raised}
+    on.pointerdown={play.press_pointer(event)}
+    on.pointermove={}
+    on.pointerup={play.release(:pointer(event.id))}
+    on.pointercancel={play.release(:pointer(event.id))}
+    on.keydown.enter={play.press(:key("Enter"))}
+    on.contextmenu.prevent={}
+  >
+    <span class="tide" style.width="{(100.0 * @swell.height).round()}%"></span>
+    <b>"Hold for swell"</b>
+    <small>
+      if @swell.is_calm() {
+        "Calm: ice grows and joins"
+      } else {
+        "Swell: corners chip, wide plates snap"
+      }
+    </small>
+  </button>
+}
+
+view Verdict() {
+  live stars = play.game.stars().count()
+  live level = play.game.level
+
+  <section class="notice">
+    <div role="status">
+      <h2>{words.verdict(play.game)}</h2>
+      <StarRow count={@stars}/>
+    </div>
+    <div class="buttons">
+      if @stars > 0 and @level.next() is some(next) {
+        <button on.click={play.open(@level)}>"Play again"</button>
+        <button class="primary" autofocus on.click={play.open(next)}>"Next level"</button>
+      } else {
+        <button class="primary" autofocus on.click={play.open(@level)}>"Play again"</button>
+      }
+    </div>
+  </section>
+}
+
+pub view StarRow(count: Int) {
+  <span class="stars" role="img" aria-label="{count} of 3 stars">
+    for star in 0..3 {
+      <span class.won={star < count}><Icon name={icons.star}/></span>
+    }
+  </span>
+}

@@ -1,0 +1,70 @@
+aside {
+  grid-area: panel;
+  align-self: start;
+  display: grid;
+  gap: 0.9rem;
+  box-sizing: border-box;
+  max-height: calc(100% - 2rem);
+  margin: 1rem 0 1rem 1rem;
+  padding: 1.1rem 1.2rem;
+  overflow-y: auto;
+  background: var(--glass);
+  border: var(--edge);
+  border-radius: 1.1rem;
+}
+
+header small { color: var(--dim); font-size: 0.72rem; letter-spacing: 0.12em; text-transform: uppercase; }
+h1 { margin: 0; font: 1.7rem/1.15 var(--serif); letter-spacing: 0; }
+
+.countdown p { display: flex; justify-content: space-between; margin: 0 0 0.35rem; color: var(--dim); }
+.countdown b { color: white; font-variant-numeric: tabular-nums; }
+.track { height: 0.3rem; overflow: hidden; background: #ffffff1f; border-radius: 1rem; }
+.track div { height: 100%; background: #8fdcec; transition: width 1s linear; }
+.late b { color: var(--coral); }
+.late .track div { background: var(--coral); }
+
+ol, ul { display: grid; gap: 0.4rem; margin: 0; padding: 0; list-style: none; }
+li { margin: 0; }
+
+.guests li {
+  display: grid;
+  grid-template: "face name weight" "face place place" / auto 1fr auto;
+  column-gap: 0.7rem;
+  align-items: center;
+  line-height: 1.15;
+}
+.portrait {
+  grid-area: face;
+  width: 2.3rem;
+  height: 2.3rem;
+  background: #1c5570;
+  border: 2px solid #ffffff26;
+  border-radius: 50%;
+  transition: background 300ms, border-color 300ms;
+}
+.name { grid-area: name; align-self: end; font-weight: 600; }
+.weight { grid-area: weight; align-self: end; font-variant-numeric: tabular-nums; }
+.place { grid-area: place; align-self: start; color: var(--dim); font-size: 0.8rem; }
+.placed .portrait { background: #3b9ab8; border-color: var(--gold); }
+.placed .place { color: var(--gold); }
+
+.goals { padding-top: 0.9rem; color: var(--dim); font-size: 0.86rem; border-top: var(--edge); }
+.goals li { display: flex; gap: 0.5rem; align-items: center; }
+.goals small { font-size: 0.75rem; }
+.star { display: flex; }
+.won { color: white; }
+.won .star { color: var(--gold); }
+.won .star :global(svg) { fill: currentColor; }
+
+/* On a narrow screen, the party is a row of faces along the top. */
+@media (max-width: 760px) and (orientation: portrait) {
+  aside { gap: 0.5rem; max-height: none; margin: 0; padding: 0.6rem 0.8rem; border-width: 0 0 1px; border-radius: 0; }
+  h1 { font-size: 1.15rem; }
+  .guests { grid-auto-flow: column; grid-auto-columns: minmax(0, 2.8rem); gap: 0.15rem; justify-content: center; }
+  .guests li { grid-template: "face" "weight" / 100%; gap: 0.1rem; justify-items: center; }
+  .portrait { box-sizing: border-box; width: 100%; max-width: 2.3rem; height: auto; }
+  .weight { font-size: 0.62rem; white-space: nowrap; }
+  .name, .place { position: absolute; width: 1px; height: 1px; overflow: hidden; clip-path: inset(50%); }
+  .goals { display: flex; flex-wrap: wrap; gap: 0.1rem 0.8rem; justify-content: center; padding-top: 0.4rem; font-size: 0.72rem; }
+  .goals li { gap: 0.25rem; }
+}

@@ -1,0 +1,26 @@
+// Steps that the page tests share.
+import test_tabs { BrowserTab, css, open_blank_tab }
+
+pub const swell_button = "Hold for swell"
+
+// A low frame rate lets a test play a whole level quickly.
+pub fn visit(width: Int = 900, height: Int = 600) -> BrowserTab {
+  tab = open_blank_tab()
+  tab.resize(width, height)
+  tab.set_frame_rate(4)
+  tab.visit("/")
+  tab
+}
+
+pub fn first_level() -> BrowserTab {
+  tab = visit()
+  tab.click("Begin")
+  tab
+}
+
+pub fn is_raised(tab: BrowserTab) -> Bool { tab.attribute(swell_button, "aria-pressed") == "true" }
+
+pub fn seconds_left(tab: BrowserTab) -> Int {
+  clock = tab.texts(css("[role=timer] b"))[0]
+  clock.cut(' ').0.to_int() else panic("the clock shows {clock}")
+}

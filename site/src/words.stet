@@ -1,0 +1,32 @@
+// The sentences that the page says about levels, advice and results.
+import ./rules/advice { Advice }
+import ./rules/game { Game }
+import ./rules/levels { Level }
+
+pub table briefing(level: Level) -> Str {
+  :first_ice    => "Five pups need a nap. Hold the swell up, and let the plates knock each other round."
+  :mothers      => "These plates are too small for the mothers. Begin with a calm, so the ice grows and joins."
+  :great_sheet  => "One sheet, and eight seals who won't share. Snap it up, but not too finely."
+  :old_whiskers => "A full swell snaps any plate that could bear him. Press in short bursts to keep it gentle."
+  :from_nothing => "There's hardly any ice yet. Be patient, and let the cold do its work."
+  :hard_frost   => "Tonight plates freeze together twice as fast. Don't leave your pancakes lying still."
+  :steep_seas   => "Steep waves snap narrower plates, and the guests are heavy. Keep a light touch."
+  :whole_colony => "Everyone is coming. You'll need nearly all the ice that the night can make."
+}
+
+pub fn hint(advice: Advice) -> Text {
+  match advice {
+    :call_in => "Everyone has a place! Call them in, or keep rounding."
+    :ease_off => "A plate that you need is cracking. Let go for a moment!"
+    :round_off => "There's enough ice. Hold the swell to knock it round."
+    :snap => "There are too few plates. Hold the swell to snap a wide one."
+    :grow(seal) =>
+      "A {seal.title.lower_ascii()} needs a larger plate. Let the calm grow and join the ice."
+  }
+}
+
+pub fn verdict(game: Game) -> Text {
+  swimming = game.places().count(place => place is none)
+  if swimming == 0 { return "Every seal is resting" }
+  "{swimming.with_noun("seal is", "seals are")} still swimming"
+}
