@@ -26,8 +26,11 @@ main {
   -webkit-touch-callout: none;
   -webkit-tap-highlight-color: transparent;
 }
+main.title { grid-template-columns: min(31rem, 46vw) minmax(0, 1fr); }
 canvas { position: absolute; inset: 0; z-index: -1; width: 100%; height: 100%; touch-action: none; }
 #pool { grid-area: pool; margin-top: 0.6rem; pointer-events: none; }
+
+dialog { width: min(36rem, 100vw - 2rem); color: #f2fafd; background: #082233; border: var(--edge); border-radius: 1.1rem; }
 
 button { min-height: 2.6rem; padding-inline: 1.2rem; font-weight: 600; border-radius: 2rem; }
 button:where(:not(.primary, .ghost)) { background: #ffffff14; border-color: #ffffff38; }
@@ -35,5 +38,5 @@ button.primary { color: #06293b; background: #e9f8fd; border-color: transparent;
 button.primary:hover { background: white; }
 
 @media (max-width: 760px) and (orientation: portrait) {
-  main { grid-template: "panel" auto "pool" minmax(0, 1fr) "dock" auto / minmax(0, 1fr); }
+  main, main.title { grid-template: "panel" auto "pool" minmax(0, 1fr) "dock" auto / minmax(0, 1fr); }
 }

@@ -1,20 +1,34 @@
 // A Pan of Ice: raise and calm a swell, so that young ice becomes pancakes for a party of seals.
 import ./dock { Dock }
+import ./menus { Dialogs, Toolbar }
 import ./panel { Panel }
 import ./picture { Picture }
 import ./play
+import ./title { Title }
 
 view Page() {
-  <main class="dark" on.keydown={press_key(event)} on.keyup={release_key(event)}>
+  <main
+    class="dark"
+    class.title={play.is_title}
+    on.keydown={press_key(event)}
+    on.keyup={release_key(event)}
+  >
     <Picture/>
-    <Panel/>
     <div id="pool"></div>
-    <Dock/>
+    if play.is_title {
+      <Title on.help={menus.run(:help)}/>
+    } else {
+      <Panel/>
+      <Dock key={play.attempt}/>
+    }
+    <Toolbar/>
+    <Dialogs/>
   </main>
 }
 
+// While Space holds the swell, it mustn't also press whichever button has the focus.
 fn press_key(event: KeyEvent) {
-  if event.key != " " { return }
+  if event.key != " " { return menus.press_key(event) }
   play.press(:key(" "))
   if play.is_held_by(:key(" ")) { event.prevent_default() }
 }

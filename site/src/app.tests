@@ -5,6 +5,7 @@ with test_tabs
 
 test "a level shows its party, and its clock waits for Begin" {
   tab = visit()
+  tab.click("Play")
   wait(3s)
   expect tab.texts(css(".name")) == List.filled(5, "Pup")
     and tab.texts(css(".weight"))[0] == "30 kg"

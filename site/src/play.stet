@@ -1,32 +1,63 @@
 // The game that's on the page, and the player's hold on it.
+import storage
 import ./rules/game { Game }
 import ./rules/levels { Level }
+import ./rules/progress { Progress }
 import ./rules/sea { Event, tick_seconds }
 
 // Several things may hold the swell up at once, and it only falls when the last lets go.
 pub type Hold = key(name: Text) | pointer(id: Int)
 
-pub var game = Game(:first_ice)
+// A dialog, which stops the game while it's open.
+pub type Overlay = pause | levels | help
+
+pub live progress = storage.slot("progress", Progress {})
+pub var game = Game.showcase()
+pub var overlay: Overlay? = none
 var holds = List<Hold>()
 
-// It changes whenever the game is replaced by a new one.
+// How many times a level has been opened.
 pub var attempt = 0
 
 // The seconds that have passed since the game's last tick.
 pub var lag = 0.0
 
-pub live is_running = @game.stage == :approaching
+pub live is_title = @attempt == 0
+live is_running = @game.stage == :approaching and @overlay is none
 pub live is_raised = @is_running and not @holds.is_empty()
 
 pub fn open(level: Level) {
   @game = Game(level)
+  @overlay = none
   @holds.clear()
   @attempt += 1
 }
 
 pub fn begin() { @game.begin() }
 
-pub fn call_in() { @game.call_in() }
+pub fn call_in() {
+  if not @is_running { return }
+  @game.call_in()
+  save_stars()
+}
+
+fn save_stars() {
+  if @game.stage != :arrived { return }
+  (level, stars) = (@game.level, @game.stars().count())
+  @progress.change(saved => saved.record(level, stars))
+}
+
+// A dialog takes the keys and the pointer, so their release might never be heard.
+pub fn show(wanted: Overlay) {
+  @overlay = wanted
+  @holds.clear()
+}
+
+pub fn pause() {
+  if @is_running { show(:pause) }
+}
+
+pub fn resume() { @overlay = none }
 
 pub fn is_held_by(hold: Hold) -> Bool { @holds.has(hold) }
 
@@ -43,19 +74,24 @@ pub fn release(hold: Hold) { @holds.retain(other => other != hold) }
 // The game moves in ticks of one length, so it plays the same on every screen.
 pub fn advance(seconds: F64) -> List<Event> {
   var events = List<Event>()
+  if @overlay is not none { return events }
+
+  was_running = @is_running
   @lag += seconds
   while @lag >= tick_seconds {
     events.append(@game.tick(@is_raised))
     @lag -= tick_seconds
   }
 
+  if was_running { save_stars() }
   events
 }
 
 // A key that's let go in another window is never reported.
-task let_go_on_leaving {
+task pause_on_leaving {
   loop {
     await Window.wait_for(["blur"])
+    pause()
     @holds.clear()
   }
 }

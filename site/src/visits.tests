@@ -1,5 +1,5 @@
 // Steps that the page tests share.
-import test_tabs { BrowserTab, css, open_blank_tab }
+import test_tabs { BrowserTab, becomes_true, css, open_blank_tab, wait }
 
 pub const swell_button = "Hold for swell"
 
@@ -14,6 +14,7 @@ pub fn visit(width: Int = 900, height: Int = 600) -> BrowserTab {
 
 pub fn first_level() -> BrowserTab {
   tab = visit()
+  tab.click("Play")
   tab.click("Begin")
   tab
 }
@@ -23,4 +24,13 @@ pub fn is_raised(tab: BrowserTab) -> Bool { tab.attribute(swell_button, "aria-pr
 pub fn seconds_left(tab: BrowserTab) -> Int {
   clock = tab.texts(css("[role=timer] b"))[0]
   clock.cut(' ').0.to_int() else panic("the clock shows {clock}")
+}
+
+// Wins the first level with two stars, and waits for the verdict.
+pub fn win(tab: BrowserTab) {
+  tab.key_down("space")
+  expect becomes_true(20s, () => tab.is_enabled("Call them in"))
+  tab.key_up("space")
+  tab.press("c")
+  wait(3s)
 }

@@ -7,7 +7,7 @@ import ./seating { Places, is_fair, seat }
 pub type Stage = waiting | approaching | arrived
 
 // What it takes to earn the second star and the third.
-pub const fine_roundness = 0.88
+pub const fine_roundness = 0.9
 pub const seconds_to_spare = 20
 
 // Each Bool is a star, and there are none unless every seal has a place.
@@ -29,6 +29,17 @@ pub fn Game.new(level: Level) -> Game {
     sea: level.sea(),
     ticks_left: level.seconds * ticks_per_second,
   }
+}
+
+// A game that's already won, to show behind the title.
+pub fn Game.showcase() -> Game {
+  party = Party([:bearded, :hooded, :harp, :ribbon, :ringed, :pup, :pup])
+  var sea = levels.finished_sea()
+
+  // The plates are laid out roughly, and need a moment to float apart.
+  for _ in 0..2 * ticks_per_second { sea.rest() }
+
+  Game { level: :first_ice, party, sea, stage: :arrived, ticks_left: 0 }
 }
 
 pub fn Game.begin(edit self) {

@@ -43,8 +43,8 @@ test "a party can't be called in while one of them has no place" {
 }
 
 test "the second star goes by the chosen plates alone, and the third by the clock" {
-  // A stretch of 1.18 makes a pancake that's 85% round.
-  (fine, oval) = (1.0, 1.18)
+  // A stretch of 1.14 makes a pancake that's about 87% round.
+  (fine, oval) = (1.0, 1.14)
   party = Party([:pup])
   expect game_with(party, [(40.0, fine), (90.0, oval)], 20).stars()
     == Stars { all_rest: true, is_round: true, is_early: true }
@@ -59,3 +59,5 @@ test "once the party has arrived, nothing changes its places or its stars" {
 
   expect game.stage == :arrived and game.places() == [2, 1] and game.stars().count() == 3
 }
+
+expect Game.showcase().has_room_for_all()

@@ -10,10 +10,10 @@ import ./shapes
 pub table Level | title: Str         | seconds: Int | seed: Int {
   first_ice     | "First Ice"        | 60           | 11
   mothers       | "Mothers"          | 60           | 12
-  great_sheet   | "The Great Sheet"  | 80           | 13
+  great_sheet   | "The Great Sheet"  | 90           | 13
   old_whiskers  | "Old Whiskers"     | 75           | 14
-  from_nothing  | "From Nothing"     | 90           | 15
-  hard_frost    | "Hard Frost"       | 75           | 16
+  from_nothing  | "From Nothing"     | 80           | 15
+  hard_frost    | "Hard Frost"       | 65           | 16
   steep_seas    | "Steep Seas"       | 90           | 17
   whole_colony  | "The Whole Colony" | 110          | 18
 }
@@ -56,4 +56,20 @@ fn starting_ice(level: Level) -> List<Outline> {
     :from_nothing => shapes.scatter(edit rng, 9, area_for(6.0))
     else => shapes.scatter(edit rng, 42, area_for(38.0))
   }
+}
+
+// Pancakes of every size, as a good game might leave them.
+pub fn finished_sea() -> Sea {
+  sizes = [
+    400, 36, 100, 22, 280, 12, 70, 160, 40, 25, 8, 110, 52, 18, 75, 28, 6, 46, 14, 84, 24, 10, 56,
+    20, 5, 44, 16, 27, 7, 12,
+  ]
+  var rng = random.new(3)
+  outlines = List.filled_by(sizes.size, at => {
+    (center, area) = (shapes.sunflower(at, area_for(84.0)), area_for(F64(sizes[at])))
+    stretch = 1.0 + 0.1 * rng.float()
+    shapes.polygon(edit rng, center, area, corner_count: 14 + sizes[at] / 25, stretch)
+  })
+
+  Sea(Weather {}, outlines, 3, rim: 1.0)
 }

@@ -10,7 +10,7 @@ import ./touch { Touch, has_corner, meet_at, touch }
 const area_per_kilo = 50.0
 
 // A plate is a pancake once it's this round and its rim is fully raised.
-pub const pancake_roundness = 0.82
+pub const pancake_roundness = 0.85
 const rim_per_knock = 0.04
 
 // Plates that meet more slowly than this only nudge each other.

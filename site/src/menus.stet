@@ -1,0 +1,122 @@
+// The toolbar's shortcuts, and the dialogs that it opens.
+import icons { Icon }
+import widgets/dialog
+import widgets/shortcuts { Command }
+import widgets/tooltips
+import ./dock { StarRow }
+import ./play
+import ./rules/levels { Level }
+import ./rules/plate { pancake_roundness }
+
+pub type Action = call_in | pause | restart | levels | help
+
+var listener = shortcuts.Listener()
+
+const commands: List<Command<Action>> = [
+  Command { id: :call_in, label: "Call the seals in", keys: "c" },
+  Command { id: :pause, label: "Pause", keys: "p" },
+  Command { id: :restart, label: "Start the level over", keys: "r" },
+  Command { id: :levels, label: "Levels", keys: "l" },
+  Command { id: :help, label: "How to play", keys: "?" },
+]
+
+pub fn press_key(event: KeyEvent) {
+  if event.repeat { return }
+  if @listener.press(event, commands) is some(id) { run(id) }
+}
+
+pub fn run(id: Action) {
+  match id {
+    :call_in => play.call_in()
+    :pause => play.pause()
+    :restart => if not play.is_title { play.open(play.game.level) }
+    :levels => play.show(:levels)
+    :help => play.show(:help)
+  }
+}
+
+pub view Toolbar() {
+  <nav aria-label="Game">
+    if play.game.stage == :approaching {
+      <Tool label="Pause" keys="P" on.click={run(:pause)}><Icon name={icons.pause}/></Tool>
+    }
+    if not play.is_title {
+      <Tool label="Start over" keys="R" on.click={run(:restart)}>
+        <Icon name={icons.rotate_ccw}/>
+      </Tool>
+    }
+    <Tool label="Levels" keys="L" on.click={run(:levels)}><Icon name={icons.layout_grid}/></Tool>
+    <Tool label="Help" keys="?" on.click={run(:help)}>
+      <Icon name={icons.circle_question_mark}/>
+    </Tool>
+    <tooltips.Tooltips/>
+  </nav>
+}
+
+view Tool(label: Str, keys: Str, children: view(), ...button) {
+  <button class="ghost icon" aria-label={label} data-tip={label} data-tip-keys={keys} ...>
+    children()
+  </button>
+}
+
+pub view Dialogs() {
+  match play.overlay {
+    none => {}
+    some(:pause) => <Pause/>
+    some(:levels) => <Levels/>
+    some(:help) => <Help/>
+  }
+}
+
+view Pause() {
+  <dialog.Dialog class="pause" aria-label="Paused" on.close={play.resume()}>
+    <h2>"Paused"</h2>
+    <p>"The seals will wait."</p>
+    <button class="primary" autofocus on.click={play.resume()}>"Resume"</button>
+  </dialog.Dialog>
+}
+
+view Levels() {
+  <dialog.Dialog aria-label="Choose a level" on.close={play.resume()}>
+    <h2>"Choose a level"</h2>
+    <ol class="levels">
+      for level in Level.all {
+        <li>
+          <button on.click={play.open(level)}>
+            <span>"{level.number()}. {level.title}"</span>
+            <StarRow count={play.progress.value.best(level)}/>
+          </button>
+        </li>
+      }
+    </ol>
+    <footer><button on.click={play.resume()}>"Close"</button></footer>
+  </dialog.Dialog>
+}
+
+view Help() {
+  <dialog.Dialog aria-label="How to play" on.close={play.resume()}>
+    <h2 tabindex="-1" autofocus>"How to play"</h2>
+    <ul class="help">
+      <li>
+        <b>"Hold Space, the button or the sea itself"</b>
+        " to raise the swell. Plates lose corners where they collide, and their rims rise."
+      </li>
+      <li><b>"Let go"</b> " for calm. Plates grow, and freeze together where they touch."</li>
+      <li>
+        <b>"The longer you hold, the higher the waves."</b>
+        " A plate that's too wide for them turns red, and snaps on a crest unless you let go."
+      </li>
+      <li>
+        <b>"Only white pancakes bear a seal."</b>
+        " One needs a full rim, and has to be {(100.0 * pancake_roundness).to_fixed(0)}% round. "
+        "A plate's number is the kilos that it bears as a pancake."
+      </li>
+      <li>
+        <b>"The heaviest seal chooses first,"</b>
+        " and each takes the smallest free pancake that bears it. Gold rings show their choices."
+      </li>
+    </ul>
+    <shortcuts.Sheet class="wide-only" commands={commands}/>
+    <footer><button class="primary" on.click={play.resume()}>"Close"</button></footer>
+  </dialog.Dialog>
+}

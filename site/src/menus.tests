@@ -1,0 +1,83 @@
+import test_tabs { css, role, wait }
+import ./visits { first_level, is_raised, seconds_left, visit, win }
+
+with test_tabs
+
+test "every dialog stops the clock and lets go of the swell" {
+  tab = first_level()
+  tab.key_down("space")
+  wait(2.5s)
+  tab.press(each("p", "l", "?"))
+  tab.key_up("space")
+  wait(5s)
+  expect tab.count(role(:dialog)) == 1
+  tab.press("escape")
+  expect seconds_left(tab) == 58 and not is_raised(tab)
+  wait(2s)
+  expect seconds_left(tab) == 56
+}
+
+test "leaving the window pauses the game" {
+  tab = first_level()
+  tab.key_down("space")
+  tab.hide()
+  wait(30s)
+  tab.show()
+  tab.click("Resume")
+  expect seconds_left(tab) == 60 and not is_raised(tab)
+}
+
+test "starting over resets the clock, and calling too soon does nothing" {
+  tab = first_level()
+  wait(3.5s)
+  tab.press("c")
+  expect seconds_left(tab) == 57
+  tab.click("Start over")
+  expect seconds_left(tab) == 60 and tab.is_focused("Begin")
+}
+
+test "the keys for a level do nothing on the title screen" {
+  tab = visit()
+  for key in ["c", "p", "r"] { tab.press(key) }
+
+  wait(1s)
+  expect tab.texts(css("h1")) == ["A Pan of Ice"] and tab.count(role(:dialog)) == 0
+  expect tab.stored(:local, "progress") is none
+}
+
+test "stars outlast a reload, and any level can be chosen" {
+  tab = first_level()
+  win(tab)
+  tab.reload()
+  expect tab.is_visible("Play level 2") and tab.is_visible("2 of 24 stars")
+  tab.click("Levels")
+  expect tab.attribute(css(".levels li:first-child .stars"), "aria-label") == "2 of 3 stars"
+  expect tab.count(css(".levels .won")) == 2
+  tab.click(css(".levels li:last-child button"))
+  expect tab.texts(css("h1")) == ["The Whole Colony"] and tab.count(css(".guests li")) == 10
+}
+
+test "a worse result doesn't replace a better one from another tab" {
+  tab = first_level()
+  tab.store(:local, "progress", `{"stars":{"first_ice":3}}`)
+  win(tab)
+  tab.reload()
+  expect tab.is_visible("3 of 24 stars")
+}
+
+test "damaged or full storage doesn't stop a game" {
+  tab = visit()
+  tab.store(:local, "progress", `{"stars":{"first_ice":99}}`)
+  tab.reload()
+  tab.set_storage_full(true)
+  tab.click("Play")
+  tab.click("Begin")
+  win(tab)
+  expect tab.is_visible("Every seal is resting")
+}
+
+test "pressing things at random breaks nothing" {
+  set_time_limit(120s)
+
+  visit().run_random_steps(40)
+}
