@@ -26,6 +26,9 @@ main {
   -webkit-touch-callout: none;
   -webkit-tap-highlight-color: transparent;
 }
+@media (max-height: 600px) {
+  main { grid-template-columns: 15.5rem minmax(0, 1fr); }
+}
 main.title { grid-template-columns: min(31rem, 46vw) minmax(0, 1fr); }
 canvas { position: absolute; inset: 0; z-index: -1; width: 100%; height: 100%; touch-action: none; }
 #pool { grid-area: pool; margin-top: 0.6rem; pointer-events: none; }

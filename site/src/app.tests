@@ -82,3 +82,24 @@ test "Space that's still held when the seals arrive doesn't skip the result" {
   tab.key_up("space")
   expect tab.is_visible("Every seal is resting")
 }
+
+test "the largest party fits a phone, held either way" {
+  (width, height) = each((360, 640), (740, 360))
+  tab = visit(width, height)
+  tab.click("Levels")
+  tab.click(css(".levels li:last-child button"))
+  tab.click("Begin")
+  wait(500ms)
+  for target in [
+    swell_button,
+    "Call them in",
+    "Help",
+    css(".goals"),
+    css(".guests li:last-child"),
+  ] {
+    box = tab.bounding_box(target)
+    expect box.x >= 0.0 and box.x + box.width <= F64(width) and box.y + box.height <= F64(height)
+  }
+
+  expect tab.bounding_box(css("#pool")).height > 250.0
+}

@@ -17,3 +17,7 @@ h2:focus { outline: none; }
   nav { top: 0.5rem; right: 0.4rem; background: none; border: 0; }
   nav button { width: 2.3rem; }
 }
+
+@media (max-height: 480px) {
+  nav { top: 0.5rem; right: 0.5rem; flex-direction: column; }
+}

@@ -101,10 +101,13 @@ view Help() {
         <b>"Hold Space, the button or the sea itself"</b>
         " to raise the swell. Plates lose corners where they collide, and their rims rise."
       </li>
-      <li><b>"Let go"</b> " for calm. Plates grow, and freeze together where they touch."</li>
+      <li>
+        <b>"Let go"</b>
+        " for calm. Plates grow, and freeze together where they touch. A snowflake warns of each join."
+      </li>
       <li>
         <b>"The longer you hold, the higher the waves."</b>
-        " A plate that's too wide for them turns red, and snaps on a crest unless you let go."
+        " A plate that's too wide for them shows a red crack, and snaps on a crest unless you let go."
       </li>
       <li>
         <b>"Only white pancakes bear a seal."</b>

@@ -56,15 +56,29 @@ li { margin: 0; }
 .won .star { color: var(--gold); }
 .won .star :global(svg) { fill: currentColor; }
 
-/* On a narrow screen, the party is a row of faces along the top. */
-@media (max-width: 760px) and (orientation: portrait) {
-  aside { gap: 0.5rem; max-height: none; margin: 0; padding: 0.6rem 0.8rem; border-width: 0 0 1px; border-radius: 0; }
+@media (max-height: 740px) {
+  aside { gap: 0.6rem; }
+  .guests { gap: 0.2rem; font-size: 0.9rem; }
+  .portrait { width: 1.9rem; height: 1.9rem; }
+}
+
+/* On a small screen, the party is just its faces and weights. */
+@media (max-width: 760px) and (orientation: portrait), (max-height: 600px) {
+  aside { gap: 0.5rem; padding: 0.6rem 0.8rem; }
   h1 { font-size: 1.15rem; }
-  .guests { grid-auto-flow: column; grid-auto-columns: minmax(0, 2.8rem); gap: 0.15rem; justify-content: center; }
+  .guests { grid-template-columns: repeat(5, minmax(0, 2.8rem)); gap: 0.15rem; justify-content: center; }
   .guests li { grid-template: "face" "weight" / 100%; gap: 0.1rem; justify-items: center; }
   .portrait { box-sizing: border-box; width: 100%; max-width: 2.3rem; height: auto; }
   .weight { font-size: 0.62rem; white-space: nowrap; }
   .name, .place { position: absolute; width: 1px; height: 1px; overflow: hidden; clip-path: inset(50%); }
-  .goals { display: flex; flex-wrap: wrap; gap: 0.1rem 0.8rem; justify-content: center; padding-top: 0.4rem; font-size: 0.72rem; }
+  .goals { gap: 0.1rem 0.8rem; padding-top: 0.4rem; font-size: 0.75rem; }
   .goals li { gap: 0.25rem; }
+}
+
+/* On a narrow one, the panel runs along the top, and keeps one height so that the ice stays put. */
+@media (max-width: 760px) and (orientation: portrait) {
+  aside { max-height: none; margin: 0; border-width: 0 0 1px; border-radius: 0; }
+  .guests { grid-template-columns: none; grid-auto-flow: column; grid-auto-columns: minmax(0, 2.8rem); }
+  .goals { grid-template-columns: auto auto; justify-content: center; }
+  .goals li:nth-child(2) { grid-area: 2 / 1 / auto / span 2; justify-self: center; }
 }

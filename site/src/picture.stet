@@ -34,8 +34,8 @@ fn animate(canvas: HTMLCanvasElement) {
       (scene, attempt) = (Scene(open_frame(), play.game), play.attempt)
     }
 
-    _ = play.advance(seconds)
-    scene.advance(open_frame(), play.game, seconds)
+    events = play.advance(seconds)
+    scene.advance(open_frame(), play.game, events, seconds)
     scene.draw(pen, fit_to_screen(canvas, pen), play.game, play.lag)
   }
 }

@@ -8,7 +8,7 @@ pub view Title(on.help) {
 
   <section>
     <h1>"A Pan " <i>"of"</i> " Ice"</h1>
-    <p class="lead">"The seals are coming, and there's nowhere to lie down."</p>
+    <p class="lead">"The seals are coming. Make each one a bed."</p>
     <p>
       "You have one button. Let the sea lie "
       <b>"calm"</b>

@@ -9,23 +9,27 @@ pub data Frame { center: Point, size: Point }
 // the width and half the height of the ice.
 pub data Camera { center: Point, zoom: F64, pack: Point }
 
-pub fn Camera.fitting(frame: Frame, plates: [Plate]) -> Camera {
-  // A few small plates aren't blown up to fill the screen.
-  var pack = point(215.0, 190.0)
-  for plate in plates {
-    pack = pack.max(plate.outline.center.abs() + point(1.0, 1.0) * plate.outline.mean_radius())
-  }
+pub fn Camera.fitting(frame: Frame, plates: [Plate]) -> Camera { showing(frame, pack_of(plates)) }
 
-  zoom = min(frame.size.x / (2.0 * pack.x + 24.0), frame.size.y / (2.0 * pack.y + 24.0))
+// It follows the ice slowly, so that the waves don't shake it and growth can still be seen.
+pub fn Camera.follow(edit self, frame: Frame, plates: [Plate], seconds: F64) {
+  self = showing(frame, @pack.mix(pack_of(plates), 1.0 - (-0.6 * seconds).exp()))
+}
+
+fn showing(frame: Frame, pack: Point) -> Camera {
+  zoom = min(frame.size.x / (2.0 * pack.x + 12.0), frame.size.y / (2.0 * pack.y + 12.0))
   Camera { center: frame.center, zoom: max(zoom, 0.2), pack }
 }
 
-// It zooms slowly, so that the waves don't shake it and growth can still be seen.
-pub fn Camera.follow(edit self, target: Camera, seconds: F64) {
-  slow = 1.0 - (-0.6 * seconds).exp()
-  @center = @center.mix(target.center, 1.0 - (-5.0 * seconds).exp())
-  @zoom += (target.zoom - @zoom) * slow
-  @pack = @pack.mix(target.pack, slow)
+// A few small plates aren't blown up to fill the screen, and stray crumbs don't count.
+fn pack_of(plates: [Plate]) -> Point {
+  var pack = point(215.0, 190.0)
+  for plate in plates {
+    if plate.kilos() < 12 { continue }
+    for corner in plate.outline.corners { pack = pack.max(corner.abs()) }
+  }
+
+  pack
 }
 
 pub fn Camera.to_sea(self, pixel: Point) -> Point { (pixel - @center) / @zoom }

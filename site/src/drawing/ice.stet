@@ -61,7 +61,7 @@ pub fn draw_top(pen: Pen, plate: Plate, pose: Pose) {
 fn draw_cores(pen: Pen, plate: Plate) {
   for core in plate.cores {
     trace_polygon(pen, core.corners)
-    fill_path(pen, "#a9d2e4", 0.8 * (1.0 - solidity(plate)))
+    fill_path(pen, "#8bbdd4", 1.2 * (1.0 - solidity(plate)))
     stroke_path(pen, "#ffffff", 1.6, 0.85 - 0.5 * solidity(plate))
   }
 }
@@ -120,15 +120,23 @@ fn draw_rim(pen: Pen, plate: Plate) {
 
 // A warning along the line where the plate will snap, which spreads from its middle.
 fn draw_crack(pen: Pen, plate: Plate) {
-  trace_polygon(pen, plate.outline.corners)
-  fill_path(pen, "#ff8a66", 0.3 * plate.strain)
-
   axis = plate.long_axis()
+  spread = axis * (14.0 + 0.3 * plate.outline.mean_radius())
+  (from, to) = (plate.outline.center - spread, plate.outline.center + spread)
+  glow = pen.create_linear_gradient(from.x, from.y, to.x, to.y)
+  glow.add_color_stop(0, "#ff806a00")
+  glow.add_color_stop(0.5, "#ff806a")
+  glow.add_color_stop(1, "#ff806a00")
+  trace_polygon(pen, plate.outline.corners)
+  pen.global_alpha = 0.9 * plate.strain.sqrt()
+  pen.fill_style = glow
+  pen.fill()
+
   half = axis.perpendicular() * (plate.outline.mean_radius() * (0.2 + plate.strain))
   trace_line(pen, List.filled_by(11, at => {
     plate.outline.center + half * (F64(at - 5) / 5.0) + axis * (9.0 * noise(at, plate.id) - 4.5)
   }))
 
-  stroke_path(pen, "#ff7a52", 5.0, 0.5 * plate.strain)
+  stroke_path(pen, "#ffe3d6", 5.0, 0.8 * plate.strain)
   stroke_path(pen, "#7a1e0c", 1.6, 0.3 + plate.strain)
 }

@@ -13,7 +13,9 @@ const gold = "#ffc247"
 pub fn draw(pen: Pen, game: Game, poses: [Pose], zoom: F64) {
   lightest = game.party.seals.last() else return
   places = game.places()
-  pen.font = "600 {(max(10.0 / zoom, 10.5)).to_fixed(1)}px system-ui, sans-serif"
+
+  // Whole sizes let the browser reuse a font while the camera zooms.
+  pen.font = "600 {max(11.0 / zoom, 11.0).round()}px system-ui, sans-serif"
   pen.text_align = :center
   pen.text_baseline = :middle
   for at, plate in game.sea.plates {
@@ -29,9 +31,9 @@ fn draw_choice(pen: Pen, plate: Plate, center: Point, seal: Seal) {
   trace_polygon(pen, plate.outline.corners.map(corner => center + corner - plate.outline.center))
   stroke_path(pen, gold, 3.2)
 
-  radius = 3.0 + 15.0 * swimmers.size_of(seal)
+  radius = 3.0 + 17.0 * swimmers.size_of(seal)
   swimmers.draw_face(pen, seal, center - point(0.0, 5.5), radius)
-  write_size(pen, plate, center + point(0.0, radius + 2.0))
+  write_size(pen, plate, center + point(0.0, radius + 3.0))
 }
 
 fn write_size(pen: Pen, plate: Plate, spot: Point) {

@@ -2,22 +2,27 @@
 import browser
 import ../rules/game { Game }
 import ../rules/point { Point, origin }
+import ../rules/sea { Event }
 import ./camera { Camera, Frame }
 import ./ice
 import ./labels
 import ./pen { Pen }
 import ./sky { sky_over }
+import ./spray { Spray }
 import ./swimmers
 import ./water
 
-pub type Scene { camera: Camera }
+pub type Scene { camera: Camera, spray: Spray }
 
 pub fn Scene.new(frame: Frame, game: Game) -> Scene {
-  Scene { camera: Camera.fitting(frame, game.sea.plates) }
+  Scene { camera: Camera.fitting(frame, game.sea.plates), spray: Spray() }
 }
 
-pub fn Scene.advance(edit self, frame: Frame, game: Game, seconds: F64) {
-  @camera.follow(Camera.fitting(frame, game.sea.plates), seconds)
+pub fn Scene.advance(edit self, frame: Frame, game: Game, events: [Event], seconds: F64) {
+  @spray.advance(seconds)
+  for event in events { @spray.add(event) }
+
+  @camera.follow(frame, game.sea.plates, seconds)
 }
 
 // `size` is the canvas's size in CSS pixels, and `lag` is the time since the game's last tick.
@@ -40,6 +45,8 @@ pub fn Scene.draw(self, pen: Pen, size: Point, game: Game, lag: F64) {
   for at, plate in plates { ice.draw_top(pen, plate, poses[at]) }
 
   if game.stage != :arrived { labels.draw(pen, game, poses, @camera.zoom) }
+  spray.draw_bonds(pen, game.sea)
+  @spray.draw(pen)
   for seal in seals.filter(seal => seal.is_on_ice()) { swimmers.draw_on_ice(pen, seal) }
 
   pen.restore()

@@ -57,7 +57,7 @@ fn turned_toward(from: F64, to: F64, share: F64) -> F64 {
 }
 
 // The scale at which a seal just fits the smallest plate that would bear it.
-pub fn size_of(seal: Seal) -> F64 { (area_for(F64(seal.kilos)) / pi).sqrt() / 54.0 }
+pub fn size_of(seal: Seal) -> F64 { (area_for(F64(seal.kilos)) / pi).sqrt() / 60.0 }
 
 fn enter(pen: Pen, spot: Point, bearing: F64, scale: F64) {
   pen.save()

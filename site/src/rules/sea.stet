@@ -25,13 +25,16 @@ pub data Weather {
 // Something that can be seen and heard.
 pub type Event = knock(spot: Point) | join(spot: Point) | snap(spot: Point, crack: Point)
 
+// Where two plates are freezing together, and how far along they are from 0 to 1.
+pub data Bond { spot: Point, progress: F64 }
+
 pub type Sea {
   pub readonly weather: Weather,
   pub readonly plates: List<Plate>,
   pub readonly swell: Swell = Swell {},
 
-  // For the ids of two plates that touch, how far they've frozen together, from 0 to 1.
-  pub readonly bonds: Map<(Int, Int), F64> = Map(),
+  // The keys are the ids of the two plates.
+  pub readonly bonds: Map<(Int, Int), Bond> = Map(),
   next_id: Int,
   rng: Rng,
 }
@@ -125,12 +128,12 @@ fn Sea.seed_plate(edit self) {
 
 // Returns a contact that has frozen solid. A bond is lost as soon as its plates part.
 fn Sea.tighten_bonds(edit self, contacts: [Contact]) -> Contact? {
-  var bonds = Map<(Int, Int), F64>(), solid: Contact? = none
+  var bonds = Map<(Int, Int), Bond>(), solid: Contact? = none
   for contact in contacts {
     (first, second) = (@plates[contact.first], @plates[contact.second])
     gain = @weather.cold * tick_seconds / seconds_to_join(first, second)
-    progress = (@bonds.get((first.id, second.id)) else 0.0) + gain
-    bonds[(first.id, second.id)] = progress
+    progress = (@bonds.get((first.id, second.id))?.progress else 0.0) + gain
+    bonds[(first.id, second.id)] = Bond { spot: contact.touch.point, progress }
     if progress >= 1.0 { solid = contact }
   }
 
