@@ -15,7 +15,7 @@ h2:focus { outline: none; }
 
 @media (max-width: 760px) and (orientation: portrait) {
   nav { top: 0.5rem; right: 0.4rem; background: none; border: 0; }
-  nav button { width: 2.3rem; }
+  nav button { width: min(2.3rem, 9vw); min-width: 0; }
 }
 
 @media (max-height: 480px) {

@@ -7,8 +7,9 @@ import ./dock { StarRow }
 import ./play
 import ./rules/levels { Level }
 import ./rules/plate { pancake_roundness }
+import ./sound
 
-pub type Action = call_in | pause | restart | levels | help
+pub type Action = call_in | pause | restart | mute | levels | help
 
 var listener = shortcuts.Listener()
 
@@ -16,6 +17,7 @@ const commands: List<Command<Action>> = [
   Command { id: :call_in, label: "Call the seals in", keys: "c" },
   Command { id: :pause, label: "Pause", keys: "p" },
   Command { id: :restart, label: "Start the level over", keys: "r" },
+  Command { id: :mute, label: "Sound on or off", keys: "m" },
   Command { id: :levels, label: "Levels", keys: "l" },
   Command { id: :help, label: "How to play", keys: "?" },
 ]
@@ -30,6 +32,7 @@ pub fn run(id: Action) {
     :call_in => play.call_in()
     :pause => play.pause()
     :restart => if not play.is_title { play.open(play.game.level) }
+    :mute => sound.toggle()
     :levels => play.show(:levels)
     :help => play.show(:help)
   }
@@ -45,6 +48,13 @@ pub view Toolbar() {
         <Icon name={icons.rotate_ccw}/>
       </Tool>
     }
+    <Tool
+      label={if sound.is_muted.value { "Unmute" } else { "Mute" }}
+      keys="M"
+      on.click={run(:mute)}
+    >
+      <Icon name={if sound.is_muted.value { icons.volume_x } else { icons.volume_2 }}/>
+    </Tool>
     <Tool label="Levels" keys="L" on.click={run(:levels)}><Icon name={icons.layout_grid}/></Tool>
     <Tool label="Help" keys="?" on.click={run(:help)}>
       <Icon name={icons.circle_question_mark}/>

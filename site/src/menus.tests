@@ -81,3 +81,12 @@ test "pressing things at random breaks nothing" {
 
   visit().run_random_steps(40)
 }
+
+test "the sound stays off after a reload" {
+  tab = visit()
+  tab.click("Mute")
+  tab.reload()
+  expect tab.is_visible("Unmute")
+  tab.press("m")
+  expect tab.is_visible("Mute")
+}

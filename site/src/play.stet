@@ -4,6 +4,7 @@ import ./rules/game { Game }
 import ./rules/levels { Level }
 import ./rules/progress { Progress }
 import ./rules/sea { Event, tick_seconds }
+import ./sound
 
 // Several things may hold the swell up at once, and it only falls when the last lets go.
 pub type Hold = key(name: Text) | pointer(id: Int)
@@ -27,6 +28,7 @@ live is_running = @game.stage == :approaching and @overlay is none
 pub live is_raised = @is_running and not @holds.is_empty()
 
 pub fn open(level: Level) {
+  sound.wake()
   @game = Game(level)
   @overlay = none
   @holds.clear()
@@ -38,11 +40,12 @@ pub fn begin() { @game.begin() }
 pub fn call_in() {
   if not @is_running { return }
   @game.call_in()
-  save_stars()
+  greet_arrivals()
 }
 
-fn save_stars() {
+fn greet_arrivals() {
   if @game.stage != :arrived { return }
+  sound.play_arrival(@game.places().count(place => place is not none))
   (level, stars) = (@game.level, @game.stars().count())
   @progress.change(saved => saved.record(level, stars))
 }
@@ -83,7 +86,10 @@ pub fn advance(seconds: F64) -> List<Event> {
     @lag -= tick_seconds
   }
 
-  if was_running { save_stars() }
+  for event in events { sound.play(event) }
+
+  sound.play_surf(0.06 + @game.sea.swell.height * (0.7 + 0.24 * @game.sea.swell.phase.cos()))
+  if was_running { greet_arrivals() }
   events
 }
 
