@@ -29,6 +29,7 @@ view Page() {
 // While Space holds the swell, it mustn't also press whichever button has the focus.
 fn press_key(event: KeyEvent) {
   if event.key != " " { return menus.press_key(event) }
+  if event.target_is_self and not event.repeat { play.begin() }
   play.press(:key(" "))
   if play.is_held_by(:key(" ")) { event.prevent_default() }
 }

@@ -103,3 +103,30 @@ test "the largest party fits a phone, held either way" {
 
   expect tab.bounding_box(css("#pool")).height > 250.0
 }
+
+test "holding Space or the sea at the briefing begins the level and raises the swell" {
+  tab = visit()
+  tab.click("Play")
+  match each("space", "sea", "space, with the focus lost") {
+    "space" => tab.key_down("space")
+    "sea" => tab.finger_down(css("canvas"), 600.0, 200.0)
+    else => {
+      tab.click(css("h1"))
+      tab.key_down("space")
+    }
+  }
+
+  expect is_raised(tab)
+}
+
+test "the hint follows the ice" {
+  tab = visit()
+  tab.click("Levels")
+  tab.click(css(".levels li:nth-child(4) button"))
+  tab.click("Begin")
+  expect tab.texts(css(".hint"))
+    == ["A bearded seal needs a larger plate. Let the calm grow and join the ice."]
+  expect becomes_true(30s, () => tab.has_text(css(".hint"), "There's enough ice."))
+  tab.key_down("space")
+  expect becomes_true(4s, () => tab.has_text(css(".hint"), "is cracking"))
+}

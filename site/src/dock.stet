@@ -20,7 +20,11 @@ pub view Dock() {
 view Briefing() {
   <section class="notice">
     <p>{words.briefing(play.game.level)}</p>
-    <button class="primary" autofocus on.click={play.begin()}>"Begin"</button>
+
+    // A button only clicks when Space comes up, but someone who holds it expects a swell at once.
+    <button class="primary" autofocus on.click={play.begin()} on.keydown.space={play.begin()}>
+      "Begin"
+    </button>
   </section>
 }
 
@@ -85,6 +89,7 @@ view Verdict() {
         <button on.click={play.open(@level)}>"Play again"</button>
         <button class="primary" autofocus on.click={play.open(next)}>"Next level"</button>
       } else {
+        <button on.click={play.show(:levels)}>"All levels"</button>
         <button class="primary" autofocus on.click={play.open(@level)}>"Play again"</button>
       }
     </div>

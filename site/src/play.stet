@@ -68,8 +68,11 @@ pub fn press(hold: Hold) {
   if @is_running and not @holds.has(hold) { @holds.push(hold) }
 }
 
+// A press on the sea also begins a level that's waiting.
 pub fn press_pointer(event: PointerEvent) {
-  if event.button == 0 { press(:pointer(event.id)) }
+  if event.button != 0 { return }
+  begin()
+  press(:pointer(event.id))
 }
 
 pub fn release(hold: Hold) { @holds.retain(other => other != hold) }

@@ -27,6 +27,9 @@ pub fn hint(advice: Advice) -> Text {
 
 pub fn verdict(game: Game) -> Text {
   swimming = game.places().count(place => place is none)
-  if swimming == 0 { return "Every seal is resting" }
-  "{swimming.with_noun("seal is", "seals are")} still swimming"
+  if swimming > 0 {
+    return "{swimming.with_noun("seal is", "seals are")} still swimming"
+  }
+
+  if game.level == :whole_colony { "The whole colony is asleep" } else { "Every seal is resting" }
 }
