@@ -91,6 +91,8 @@ pub fn Game.least_roundness(self) -> F64? {
 }
 
 pub fn Game.stars(self) -> Stars {
+  claim (result.count() > 0) == (every place in @places() { place is not none })
+
   all_rest = @has_room_for_all()
   Stars {
     all_rest,

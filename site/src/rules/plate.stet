@@ -80,7 +80,7 @@ pub fn Plate.knock_against(edit self, other: Plate) -> Point? {
   claim if result is some(spot) { collide_at(old self, other, spot) }
   claim if result is some(spot) {
     every corner in old @outline.corners {
-      has_corner(@outline, corner) or distance(corner, spot) < chip_reach(old @outline, spot)
+      has_corner(@outline, corner) or distance(corner, spot) < 0.8 * old @outline.mean_radius()
     }
   }
 
@@ -108,7 +108,7 @@ pub fn are_colliding(first: Plate, second: Plate, contact: Touch) -> Bool {
 fn chip_reach(outline: Outline, spot: Point) -> F64 {
   radius = outline.mean_radius()
   excess = distance(outline.center, spot) / radius - 1.0
-  radius * (0.11 + 1.8 * excess).clamp(0.0, longest_chip)
+  min(radius * (0.11 + 1.8 * excess), longest_chip * radius)
 }
 
 // Returns the plate that two make by freezing together, or none if they don't touch.

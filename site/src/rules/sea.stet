@@ -47,6 +47,9 @@ pub fn Sea.new(weather: Weather, outlines: [Outline], seed: Int, rim: F64 = 0.0)
 pub fn Sea.safe_span(self) -> F64 { @swell.safe_span(@weather.full_span) }
 
 pub fn Sea.tick(edit self, is_raised: Bool) -> List<Event> {
+  claim if @swell.is_calm() { Plate.knock_against never called }
+  claim if not @swell.is_calm() { joined never called and Plate.grow never called }
+
   contacts = @float(is_raised)
   var events = List<Event>()
   if not @swell.is_calm() { @knock(contacts, edit events) }
@@ -58,6 +61,9 @@ pub fn Sea.tick(edit self, is_raised: Bool) -> List<Event> {
 
 // A tick in which the swell dies away and the plates keep their shapes.
 pub fn Sea.rest(edit self) {
+  claim Plate.knock_against never called and Plate.snapped never called
+  claim joined never called and Plate.grow never called
+
   contacts = @float(false)
   motion.bounce(edit @plates, contacts)
   @bonds.clear()
