@@ -1,5 +1,6 @@
 import test_tabs { BrowserTab, TestColor, css, wait }
 import ./drawing/camera { Camera }
+import ./drawing/ice
 import ./rules/game { Game }
 import ./rules/sea { ticks_per_second }
 import ./visits { first_level }
@@ -47,4 +48,31 @@ test "the panel and the canvas show each pup on the plate that the rules give it
   }
 
   expect tab.color_at(css("canvas"), 10.0, 590.0).g < 70
+}
+
+test "during play, gold rings go round the chosen plates and no others" {
+  set_time_limit(120s)
+
+  // The pause holds the ice still while the camera settles.
+  tab = first_level()
+  tab.key_down("space")
+  wait(12s)
+  tab.press("p")
+  wait(12s)
+
+  var game = Game(:first_ice)
+  game.begin()
+  for _ in 0..12 * ticks_per_second { _ = game.tick(true) }
+
+  expect game.has_room_for_all()
+  for at, plate in game.sea.plates {
+    shift = ice.pose_of(plate, game.sea.swell, 0.0).center - plate.outline.center
+    corners = plate.outline.corners
+    golden = [0, 1, 2].count(third => {
+      color = color_over(tab, game, corners[third * corners.size / 3] + shift)
+      color.r > color.b + 60
+    })
+
+    expect (golden >= 2) == game.places().has(at)
+  }
 }

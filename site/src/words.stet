@@ -9,9 +9,9 @@ pub table briefing(level: Level) -> Str {
   :great_sheet  => "One sheet, and eight seals who won't share. Snap it up, but not too finely."
   :old_whiskers => "A full swell snaps any plate that could bear him. Press in short bursts to keep it gentle."
   :from_nothing => "There's hardly any ice yet. Be patient, and let the cold do its work."
-  :hard_frost   => "Tonight plates freeze together twice as fast. Don't leave your pancakes lying still."
+  :hard_frost   => "Tonight plates freeze together over twice as fast. Don't leave your pancakes lying still."
   :steep_seas   => "Steep waves snap narrower plates, and the guests are heavy. Keep a light touch."
-  :whole_colony => "Everyone is coming. You'll need nearly all the ice that the night can make."
+  :whole_colony => "Everyone is coming. Grow the big plates first, and round them gently."
 }
 
 pub fn hint(advice: Advice) -> Text {

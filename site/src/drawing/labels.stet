@@ -10,34 +10,44 @@ import ./swimmers
 
 const gold = "#ffc247"
 
-pub fn draw(pen: Pen, game: Game, poses: [Pose], zoom: F64) {
-  lightest = game.party.seals.last() else return
-  places = game.places()
+// `at` is the plate's position in the sea, and `guest` is the seal that would choose it.
+data Label { at: Int, text: Text, guest: Seal? }
 
+// A plate that's too small for anyone is left blank.
+fn labels_for(game: Game) -> List<Label> {
+  lightest = game.party.seals.last() else return []
+  places = game.places()
+  var labels = List<Label>()
+  for at, plate in game.sea.plates {
+    if plate.kilos() < lightest.kilos { continue }
+    guest = places.find(at).map(turn => game.party.seals[turn])
+    labels.push(Label { at, text: "{plate.kilos()}", guest })
+  }
+
+  labels
+}
+
+pub fn draw(pen: Pen, game: Game, poses: [Pose], zoom: F64) {
   // Whole sizes let the browser reuse a font while the camera zooms.
   pen.font = "600 {max(11.0 / zoom, 11.0).round()}px system-ui, sans-serif"
   pen.text_align = :center
   pen.text_baseline = :middle
-  for at, plate in game.sea.plates {
-    if places.find(at) is some(turn) {
-      draw_choice(pen, plate, poses[at].center, game.party.seals[turn])
-    } else if plate.kilos() >= lightest.kilos {
-      write_size(pen, plate, poses[at].center)
+  for label in labels_for(game) {
+    var spot = poses[label.at].center
+    if label.guest is some(seal) {
+      radius = 3.0 + 17.0 * swimmers.size_of(seal)
+      draw_ring(pen, game.sea.plates[label.at], spot)
+      swimmers.draw_face(pen, seal, spot - point(0.0, 5.5), radius)
+      spot += point(0.0, radius + 3.0)
     }
+
+    pen.global_alpha = 0.85
+    pen.fill_style = "#0c3650"
+    pen.fill_text(label.text, spot.x, spot.y)
   }
 }
 
-fn draw_choice(pen: Pen, plate: Plate, center: Point, seal: Seal) {
+fn draw_ring(pen: Pen, plate: Plate, center: Point) {
   trace_polygon(pen, plate.outline.corners.map(corner => center + corner - plate.outline.center))
   stroke_path(pen, gold, 3.2)
-
-  radius = 3.0 + 17.0 * swimmers.size_of(seal)
-  swimmers.draw_face(pen, seal, center - point(0.0, 5.5), radius)
-  write_size(pen, plate, center + point(0.0, radius + 3.0))
-}
-
-fn write_size(pen: Pen, plate: Plate, spot: Point) {
-  pen.global_alpha = 0.85
-  pen.fill_style = if plate.is_pancake() { "#174a66" } else { "#082c44" }
-  pen.fill_text("{plate.kilos()}", spot.x, spot.y)
 }

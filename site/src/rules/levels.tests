@@ -1,4 +1,5 @@
 import ./game { Game }
+import ./samples { is_convex, water_between }
 
 // Whether there's a plate for each seal, allowing for the share that's lost in rounding one, and
 // for snapping those that are far too large.
@@ -63,4 +64,33 @@ test "a calm alone seats nobody, and a swell alone only wins the first level" {
   level = each(Level.all)
   expect play_steadily(level, false).places().all(place => place is none)
   expect play_steadily(level, true).has_room_for_all() == (level == :first_ice)
+}
+
+// Whether one plate's center is on another, which the bouncing should soon put right.
+fn has_pile_up(game: Game) -> Bool {
+  plates = game.sea.plates
+  plates.any(top => plates.any(under => {
+    under.id != top.id and water_between(under.outline, top.outline.center) == 0.0
+  }))
+}
+
+test "no rhythm leaves a level with broken, lost, piled-up or countless plates" {
+  set_time_limit(120s)
+
+  var game = Game(each(Level.all)), rng = random.new(each(0..3))
+  game.begin()
+  while game.stage == :approaching {
+    is_raised = rng.chance(0.5)
+    for _ in 0..rng.between(5, 400) { _ = game.tick(is_raised) }
+
+    expect game.sea.plates.size < 120
+    for plate in game.sea.plates {
+      expect is_convex(plate.outline) and plate.outline.corners.size < 64
+      expect plate.outline.center.length() < 700.0
+    }
+  }
+
+  for _ in 0..90 { _ = game.tick(false) }
+
+  expect not has_pile_up(game)
 }
