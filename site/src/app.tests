@@ -25,6 +25,7 @@ test "holding Space wins the first level, and the next one opens" {
   tab.click("Call them in")
   wait(3s)
   expect tab.is_visible("Every seal is resting") and tab.is_visible(role(:img, "2 of 3 stars"))
+  expect tab.texts(css(".goals .won")) == ["A place for every seal", "20 seconds to spare"]
   tab.click("Next level")
   expect tab.texts(css("h1")) == ["Mothers"]
   expect tab.texts(css(".weight")) == ["90 kg", "90 kg", "90 kg", "30 kg", "30 kg", "30 kg"]

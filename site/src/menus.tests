@@ -17,6 +17,14 @@ test "every dialog stops the clock and lets go of the swell" {
   expect seconds_left(tab) == 56
 }
 
+test "a key whose release is never heard doesn't hold the swell after a pause" {
+  tab = first_level()
+  tab.key_down("space")
+  tab.click("Pause")
+  tab.click("Resume")
+  expect not is_raised(tab)
+}
+
 test "leaving the window pauses the game" {
   tab = first_level()
   tab.key_down("space")

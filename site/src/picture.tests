@@ -41,13 +41,22 @@ test "the panel and the canvas show each pup on the plate that the rules give it
   expect tab.attribute(css("canvas"), "aria-label")
     == "A cold sea with {game.sea.plates.size} plates of ice"
 
-  // A pup's fur is warm, and ice is cold. Both are far paler than the water.
+  // A pup's fur is warm, and ice is cold. Both are far paler than the water, and a pancake is
+  // white.
   for plate in game.sea.plates {
     color = color_over(tab, game, plate.outline.center)
     expect color.g > 140 and (color.r > color.b) == chosen.any(other => other.id == plate.id)
+    if plate.is_pancake() { expect color.r > 190 }
   }
 
   expect tab.color_at(css("canvas"), 10.0, 590.0).g < 70
+
+  // There was no time to spare, and the stars are saved though nobody called the party in.
+  is_round = least >= 0.9
+  expect tab.count(css(".goals .won")) == (if is_round { 2 } else { 1 })
+  expect tab.count(css(".goals .won:last-child")) == 0
+  tab.reload()
+  expect tab.is_visible(if is_round { "2 of 24 stars" } else { "1 of 24 stars" })
 }
 
 test "during play, gold rings go round the chosen plates and no others" {

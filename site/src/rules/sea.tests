@@ -31,6 +31,20 @@ test "a calm grows and joins plates, and does nothing else" {
   expect sea.area() > 1.3 * before and not sea.plates.any(plate => plate.is_pancake())
 }
 
+test "a swell breaks the bonds that haven't set" {
+  var sea = young_sea(1)
+  _ = sea.run(false, 4)
+  expect sea.bonds.size > 0
+  _ = sea.run(true, 1)
+  expect sea.bonds.size == 0
+}
+
+test "ice stops growing at the weather's limit, and doesn't shrink above it" {
+  var sea = Sea(Weather { most_kilos: 100.0 }, [rectangle(-50.0, -50.0, 100.0, 100.0)], 1)
+  _ = sea.run(false, 10)
+  expect sea.area() == 10_000.0
+}
+
 test "a plate on its own keeps every corner in the highest swell" {
   var sea = Sea(Weather { cold: 0.0 }, [rectangle(-30.0, -30.0, 60.0, 60.0)], 1)
   expect not sea.run(true, 20).any(event => event is :knock(_))
