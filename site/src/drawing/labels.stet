@@ -41,10 +41,22 @@ pub fn draw(pen: Pen, game: Game, poses: [Pose], zoom: F64) {
       spot += point(0.0, radius + 3.0)
     }
 
-    pen.global_alpha = 0.85
-    pen.fill_style = "#0c3650"
-    pen.fill_text(label.text, spot.x, spot.y)
+    write(pen, label.text, spot, halo: game.sea.plates[label.at].strain)
   }
+}
+
+// The halo keeps a number clear of the crack that runs under it.
+fn write(pen: Pen, text: Str, spot: Point, halo: F64) {
+  if halo > 0.0 {
+    pen.global_alpha = min(3.0 * halo, 1.0)
+    pen.stroke_style = "#ffe3d6"
+    pen.line_width = 4.5
+    pen.stroke_text(text, spot.x, spot.y)
+  }
+
+  pen.global_alpha = 0.9
+  pen.fill_style = "#0c3650"
+  pen.fill_text(text, spot.x, spot.y)
 }
 
 fn draw_ring(pen: Pen, plate: Plate, center: Point) {

@@ -22,9 +22,10 @@ pub fn Swimmer.is_on_ice(self) -> Bool { @landing > 0.72 }
 pub fn locate(game: Game, poses: [Pose], pack: Point, lag: F64) -> List<Swimmer> {
   (places, phase) = (game.places(), game.sea.swell.after(lag).phase)
   ring = pack * (1.0 + 0.14 * game.share_left()) + point(30.0, 26.0)
-  var swimmers = List<Swimmer>(), angle = 0.45 + 0.04 * phase
+  var swimmers = List<Swimmer>(), angle = 0.9 + 0.04 * phase
   for turn, seal in game.party.seals {
-    angle -= 0.3 * size_of(seal)
+    half_length = 0.21 * size_of(seal)
+    angle -= half_length
     var swimmer = on_ring(seal, ring * (1.0 + 0.07 * F64(turn % 2)), angle, phase + 2.3 * F64(turn))
     if game.stage == :arrived and places[turn] is some(at) {
       waited = game.seconds_here() + lag - seconds_between_turns * F64(turn)
@@ -33,6 +34,7 @@ pub fn locate(game: Game, poses: [Pose], pack: Point, lag: F64) -> List<Swimmer>
     }
 
     swimmers.push(swimmer)
+    angle -= half_length
   }
 
   swimmers
