@@ -36,7 +36,10 @@ pub fn carry(edit plate: Plate, swell: Swell, seconds: F64) {
   quirk = F64(plate.id) * 2.4
   surge = heading * (surge_speed * swell.angle_at(plate.outline.center).cos())
   sway = heading.perpendicular() * (sway_speed * (0.7 * swell.phase + quirk).sin())
-  water = eddy(plate.outline.center) + (surge + sway) * response
+
+  // Waves carry ice along with them, so the eddy moves against them to keep the pack in view.
+  current = eddy(plate.outline.center + heading * (55.0 * swell.height))
+  water = current + (surge + sway) * response
   twist =
     (if plate.id % 2 == 0 { 1.0 } else { -1.0 }) * swell.height.sqrt() * 100.0 / (radius + 25.0)
 
