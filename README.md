@@ -26,9 +26,9 @@ place is 90% round, and one for 20 seconds to spare. The browser keeps your best
 
 | Rule | Proved | Only tested |
 |-|-|-|
-| Plates lose corners only where they collide. | A knock changes a plate only if it touches another that's moving against it. It keeps every corner that's farther from that spot than 0.8 of the plate's mean radius. Nothing is knocked in a calm. Drifting and growing keep the number of corners, and a snap leaves each corner on one of the halves. | That drifting and growing keep the shape, that a join keeps all the ice of both plates, and that a whole tick loses no corner in another way. |
+| Plates lose corners only where they collide. | A knock changes a plate only if it touches another, and the two aren't moving together at that spot. It keeps every corner that's farther from that spot than 0.8 of the plate's mean radius. Nothing is knocked in a calm. Drifting and growing keep the number of corners, and a snap leaves each corner on one of the halves. | That drifting and growing keep the shape, that a join keeps all the ice of both plates, and that a whole tick loses no corner in another way. |
 | Plates join only where they touch. | Two plates join only if a corner of one lies on the other. Nothing joins or grows in a swell. | The geometry of "lies on", against a plain measurement, and that plates which touch do join. |
-| Waves snap plates that span too much of a crest. | A plate snaps only on a crest, and only if it's wider than the limit that it's given. | The limit for each height of swell, and that a wide plate does snap. |
+| Waves snap plates that span too much of a crest. | A plate snaps only on a crest, and only if it's wider than the limit that it's given. | Where the crests are, the limit for each height of swell, and that a wide plate does snap. |
 | Each seal chooses the smallest free plate that can bear it, heaviest first. | All of it, given each plate's kilos and whether it's a pancake. A seal is left swimming only if every plate that could bear it went to a seal that's at least as heavy. | Measuring a plate's size and roundness, and that no other sharing would seat more seals. |
 | No plate is counted for two seals. | All of it. | |
 

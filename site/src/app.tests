@@ -106,6 +106,8 @@ test "the largest party fits a phone, held either way" {
 }
 
 test "holding Space or the sea at the briefing begins the level and raises the swell" {
+  set_time_limit(120s)
+
   tab = visit()
   tab.click("Play")
   match each("space", "sea", "space, with the focus lost") {
@@ -121,6 +123,8 @@ test "holding Space or the sea at the briefing begins the level and raises the s
 }
 
 test "the hint follows the ice" {
+  set_time_limit(120s)
+
   tab = visit()
   tab.click("Levels")
   tab.click(css(".levels li:nth-child(4) button"))

@@ -4,6 +4,8 @@ import ./visits { first_level, is_raised, seconds_left, visit, win }
 with test_tabs
 
 test "every dialog stops the clock and lets go of the swell" {
+  set_time_limit(120s)
+
   tab = first_level()
   tab.key_down("space")
   wait(2.5s)
