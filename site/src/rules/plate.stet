@@ -40,8 +40,14 @@ pub type Plate {
   pub velocity: Point = origin,
   pub spin: F64 = 0.0,
 }
+  claim 0.0 <= @rim <= 1.0
+
+  // Only a knock changes a plate's rim.
+  claim every method except [knock_against] { identical(@rim, old @rim) }
 
 pub fn Plate.new(id: Int, take outline: Outline, rim: F64 = 0.0) -> Plate {
+  require 0.0 <= rim <= 1.0
+
   Plate { id, outline, rim }
 }
 
@@ -51,7 +57,12 @@ pub fn Plate.kilos(self) -> Int { (@outline.area / area_per_kilo).floor().to_int
 
 pub fn Plate.is_pancake(self) -> Bool { @rim >= 1.0 and @outline.roundness() >= pancake_roundness }
 
-pub fn Plate.as_raft(self) -> Raft { Raft { kilos: @kilos(), is_pancake: @is_pancake() } }
+pub fn Plate.as_raft(self) -> Raft {
+  claim result.is_pancake == (@rim == 1.0 and @outline.roundness() >= 0.85)
+  claim result.kilos == @kilos()
+
+  Raft { kilos: @kilos(), is_pancake: @is_pancake() }
+}
 
 pub fn Plate.velocity_at(self, spot: Point) -> Point {
   @velocity + (spot - @outline.center).perpendicular() * @spin
@@ -84,6 +95,10 @@ pub fn Plate.knock_against(edit self, other: Plate) -> Point? {
     }
   }
 
+  // Each knock raises a twenty-fifth of a full rim, and none lowers it.
+  claim if result is not none { @rim == min(old @rim + 0.04, 1.0) }
+  claim @rim >= old @rim
+
   if @age - @knocked_at < seconds_between_knocks { return none }
   contact = try touch(@outline, other.outline)
   if not are_colliding(self, other, contact) { return none }
@@ -115,6 +130,11 @@ fn chip_reach(outline: Outline, spot: Point) -> F64 {
 pub fn joined(first: Plate, second: Plate, id: Int) -> Plate? {
   claim if result is not none {
     any spot: Point { meet_at(first.outline, second.outline, spot) }
+  }
+
+  // It has half their mean rim, so no seal rests on a fresh join.
+  claim if result is some(both) {
+    both.rim == (first.rim + second.rim) / 4.0 and not both.is_pancake()
   }
 
   _ = try touch(first.outline, second.outline)
@@ -158,6 +178,11 @@ pub fn Plate.snapped(self, swell: Swell, safe_span: F64, id: Int) -> (Plate, Pla
       and (every corner in @outline.corners {
         has_corner(behind.outline, corner) or has_corner(ahead.outline, corner)
       })
+  }
+
+  // Each half has a third of the rim, so no seal rests on a fresh break.
+  claim if result is some((behind, ahead)) {
+    every half in [behind, ahead] { half.rim == @rim / 3.0 and not half.is_pancake() }
   }
 
   if not (@strain >= 1.0 and @outline.span > safe_span) { return none }

@@ -1,3 +1,4 @@
+import math { tau }
 import random
 import ./point { point }
 import ./samples { rectangle, some_outline }
@@ -31,6 +32,22 @@ test "a nudge, a plate that's leaving and a near miss take nothing" {
     is none
 }
 
+test "a flat edge takes 25 knocks to become a full rim, and a knock can't come twice at once" {
+  var plate = square(0.0, 0.0, 100.0)
+  for _ in 0..25 {
+    expect plate.rim < 1.0
+    plate.outline = rectangle(0.0, 0.0, 100.0, 100.0)
+    expect plate.knock_against(rammer(30.0)) is not none
+
+    plate.outline = rectangle(0.0, 0.0, 100.0, 100.0)
+    plate.drift(0.09)
+    expect plate.knock_against(rammer(30.0)) is none
+    plate.drift(0.02)
+  }
+
+  expect plate.rim == 1.0
+}
+
 test "growing keeps a plate's shape" {
   var plate = square(0.0, 0.0, 100.0)
   plate.grow(plate.outline.mean_radius())
@@ -44,6 +61,19 @@ test "a pancake needs both a round outline and a full rim" {
   expect Plate(0, disc, rim: 1.0).as_raft() == Raft { kilos: 60, is_pancake: true }
   expect not Plate(0, disc, rim: 0.9).is_pancake()
   expect not Plate(0, rectangle(0.0, 0.0, 90.0, 90.0), rim: 1.0).is_pancake()
+}
+
+test "a regular hexagon isn't round enough for a pancake, and a heptagon is" {
+  // They fill 82.7% and 87.1% of their circles.
+  count = each(6, 7)
+  corners = List.filled_by(count, at => toward(tau * F64(at) / F64(count)) * 40.0)
+  outline = Outline.of(corners) else panic("empty")
+  expect Plate(0, outline, rim: 1.0).is_pancake() == (count == 7)
+}
+
+test "a plate bears a kilo for each whole 50 of its area" {
+  expect Plate(0, rectangle(0.0, 0.0, 50.0, 30.0)).kilos() == 30
+  expect Plate(0, rectangle(0.0, 0.0, 49.99, 30.0)).kilos() == 29
 }
 
 test "plates join if they touch, and otherwise don't" (one: Int, other: Int) {
