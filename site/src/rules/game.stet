@@ -21,6 +21,8 @@ pub type Game {
   pub readonly ticks_left: Int,
   ticks_here: Int = 0,
 }
+  // The party is never late.
+  claim @ticks_left > 0 or (@ticks_left == 0 and @stage == :arrived)
 
 pub fn Game.new(level: Level) -> Game {
   Game {
@@ -67,17 +69,27 @@ pub fn Game.places(self) -> Places {
   seat(@party, @sea.plates.map(plate => plate.as_raft()))
 }
 
-pub fn Game.has_room_for_all(self) -> Bool { not @places().has(none) }
+pub fn Game.has_room_for_all(self) -> Bool {
+  claim result == every place in @places() { place is not none }
+
+  not @places().has(none)
+}
 
 // The party can be called in early, but only if nobody would be left in the water.
 pub fn Game.call_in(edit self) {
   claim @stage == old @stage or (@stage == :arrived and (old self).has_room_for_all())
-  claim identical(@sea, old @sea)
+  claim if old @stage == :approaching and (old self).has_room_for_all() { @stage == :arrived }
+  claim identical(self, Game { ..old self, stage: @stage })
 
   if @stage == :approaching and @has_room_for_all() { @stage = :arrived }
 }
 
-pub fn Game.seconds_left(self) -> Int { @ticks_left.ceil_div(ticks_per_second) }
+// What the clock shows. It rounds up, so that it only reaches 0 as the party arrives.
+pub fn Game.seconds_left(self) -> Int {
+  claim (result - 1) * ticks_per_second < @ticks_left <= result * ticks_per_second
+
+  @ticks_left.ceil_div(ticks_per_second)
+}
 
 // How much of the party's journey is left, from 1 down to 0.
 pub fn Game.share_left(self) -> F64 { F64(@ticks_left) / F64(@level.seconds * ticks_per_second) }
@@ -92,6 +104,16 @@ pub fn Game.least_roundness(self) -> F64? {
 
 pub fn Game.stars(self) -> Stars {
   claim (result.count() > 0) == (every place in @places() { place is not none })
+  claim result.all_rest == (result.count() > 0)
+
+  // The second star goes by the chosen plates alone. A party of nobody doesn't get it.
+  claim result.is_round
+    == (result.all_rest and @party.seals.size > 0 and every place in @places() {
+      if place is some(at) { @sea.plates[at].outline.roundness() >= 0.9 }
+    })
+
+  // The third goes by the clock, so nobody who sees 20 on it is refused.
+  claim result.is_early == (result.all_rest and @seconds_left() >= 20)
 
   all_rest = @has_room_for_all()
   Stars {

@@ -52,6 +52,24 @@ test "the second star goes by the chosen plates alone, and the third by the cloc
     == Stars { all_rest: true, is_round: false, is_early: false }
 }
 
+test "the third star lasts for as long as the clock shows 20, and not a tick longer" {
+  var game = game_with(Party([:pup]), [(40.0, 1.0)], 20)
+  for _ in 0..ticks_per_second - 1 { _ = game.tick(true) }
+
+  // There are 19.03 seconds left.
+  expect game.ticks_left == 571 and game.seconds_left() == 20 and game.stars().is_early
+  _ = game.tick(true)
+  expect game.seconds_left() == 19 and game.stars().all_rest and not game.stars().is_early
+}
+
+test "one chosen plate that's just under 90% round loses the second star" {
+  // A stretch of s leaves a plate about 1/s round.
+  (stretch, is_round) = each((1.1, true), (1.11, false))
+  game = game_with(Party([:pup, :ringed, :harp]), [(40.0, 1.0), (70.0, stretch), (150.0, 1.0)], 30)
+  expect (game.least_roundness() else 0.0).is_near(0.9, 0.006)
+  expect game.stars() == Stars { all_rest: true, is_round, is_early: true }
+}
+
 test "once the party has arrived, nothing changes its places or its stars" {
   var game = game_with(Party([:pup, :ringed]), [(70.0, 1.0), (40.0, 1.0), (65.0, 1.0)], 30)
   game.call_in()
