@@ -1,4 +1,5 @@
 // One level in play: the sea, the party that's on its way, and how it ends.
+import ./laws
 import ./levels { Level }
 import ./sea { Event, Sea, ticks_per_second }
 import ./seals { Party }
@@ -23,6 +24,17 @@ pub type Game {
 }
   // The party is never late.
   claim @ticks_left > 0 or (@ticks_left == 0 and @stage == :arrived)
+
+  // Only a tick changes the sea, and nothing changes who's coming.
+  claim every method except [tick] { identical(@sea, old @sea) }
+  claim every method { @level == old @level and @party == old @party }
+
+  // Once the party is here, no seal loses its place and no star is won or lost.
+  claim every method {
+    if old @stage == :arrived {
+      @stage == :arrived and @places() == old @places() and @stars() == old @stars()
+    }
+  }
 
 pub fn Game.new(level: Level) -> Game {
   Game {
@@ -51,6 +63,15 @@ pub fn Game.begin(edit self) {
 // The ice only changes shape while the party is on its way, so its places are settled once it's
 // here.
 pub fn Game.tick(edit self, is_raised: Bool) -> List<Event> {
+  claim if old @stage != :approaching {
+    laws.have_only_drifted(old @sea.plates, @sea.plates) and @stage == old @stage
+  }
+
+  claim @ticks_left == old @ticks_left - (if old @stage == :approaching { 1 } else { 0 })
+  claim if old @stage == :approaching {
+    @stage == if @ticks_left > 0 { :approaching } else { :arrived }
+  }
+
   if @stage != :approaching {
     if @stage == :arrived { @ticks_here += 1 }
     @sea.rest()

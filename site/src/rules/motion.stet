@@ -1,4 +1,5 @@
 // How the water carries plates about, and how they bounce. Nothing here changes a plate's outline.
+import ./laws
 import ./plate { Plate }
 import ./point { Point, point }
 import ./swell { Swell, heading }
@@ -58,6 +59,8 @@ const bounciness = 0.35
 const resting_overlap = 0.8
 
 pub fn bounce(edit plates: [Plate], contacts: [Contact]) {
+  claim laws.are_unchanged(old plates, plates)
+
   wanted = contacts.map(contact => parting_speed(plates, contact))
   for _ in 0..4 {
     for at, contact in contacts {

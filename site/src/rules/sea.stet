@@ -1,6 +1,7 @@
 // The whole pack of ice, and what one tick of calm or swell does to it.
 import math { tau }
 import random { Rng }
+import ./laws
 import ./motion { Contact }
 import ./outline { Outline }
 import ./plate { Plate, area_for, joined }
@@ -61,6 +62,7 @@ pub fn Sea.tick(edit self, is_raised: Bool) -> List<Event> {
 
 // A tick in which the swell dies away and the plates keep their shapes.
 pub fn Sea.rest(edit self) {
+  claim laws.have_only_drifted(old @plates, @plates)
   claim Plate.knock_against never called and Plate.snapped never called
   claim joined never called and Plate.grow never called
 
@@ -71,6 +73,8 @@ pub fn Sea.rest(edit self) {
 }
 
 fn Sea.float(edit self, is_raised: Bool) -> List<Contact> {
+  claim laws.have_only_drifted(old @plates, @plates)
+
   @swell.advance(is_raised, tick_seconds)
   for edit plate in @plates {
     plate.drift(tick_seconds)
