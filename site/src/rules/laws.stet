@@ -1,7 +1,61 @@
 // All that a tick may do to the list of plates. `sea` and `game` are proved to keep to it, and none
 // of it runs.
+import ./motion
 import ./plate { Plate }
-import ./sea { tick_seconds }
+import ./sea { Sea, tick_seconds }
+import ./swell { Swell }
+
+// In a swell, plates drift, then knock, and then snap.
+pub spec fn is_swell_tick(was: Sea, now: Sea) -> Bool {
+  floated = was.plates.map(plate => after_floating(plate, now.swell))
+  any knocked: List<Plate> {
+    have_only_knocked(floated, knocked)
+      and have_only_snapped(knocked, now.plates, now.swell, now.safe_span())
+  }
+}
+
+pub spec fn after_floating(plate: Plate, swell: Swell) -> Plate {
+  var floated = plate
+  floated.drift(tick_seconds)
+  motion.carry(edit floated, swell, tick_seconds)
+  floated
+}
+
+// Each plate takes one knock at most. It's from another plate, before or after that one's own.
+pub spec fn have_only_knocked(was: [Plate], now: [Plate]) -> Bool {
+  now.size == was.size and every at, plate in was {
+    identical(now[at], plate) or any other in 0..was.size {
+      other != at and (is_knock(plate, was[other], now[at]) or is_knock(plate, now[other], now[at]))
+    }
+  }
+}
+
+pub spec fn is_knock(was: Plate, other: Plate, now: Plate) -> Bool {
+  var struck = was
+  spot = struck.knock_against(other)
+  spot is not none and identical(now, struck)
+}
+
+// A plate that snaps leaves one half in its place, and the other at the end. Nothing else is new.
+pub spec fn have_only_snapped(was: [Plate], now: [Plate], swell: Swell, safe_span: F64) -> Bool {
+  now.size >= was.size
+    and (every at, plate in was {
+      is_unchanged(plate, now[at])
+        or any extra in was.size..now.size { is_snap(plate, now[at], now[extra], swell, safe_span) }
+    })
+    and (every extra in was.size..now.size {
+      any at in 0..was.size { is_snap(was[at], now[at], now[extra], swell, safe_span) }
+    })
+}
+
+pub spec fn is_snap(was: Plate, behind: Plate, ahead: Plate, swell: Swell, safe_span: F64) -> Bool {
+  opaque
+
+  any strained: Plate {
+    is_unchanged(was, strained)
+      and identical(strained.snapped(swell, safe_span, behind.id), some((behind, ahead)))
+  }
+}
 
 // The same plate in the same place. Only its speed and its strain may differ.
 pub spec fn is_unchanged(was: Plate, now: Plate) -> Bool {

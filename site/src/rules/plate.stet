@@ -99,7 +99,10 @@ pub fn Plate.knock_against(edit self, other: Plate) -> Point? {
   claim if result is not none { @rim == min(old @rim + 0.04, 1.0) }
   claim @rim >= old @rim
 
-  if @age - @knocked_at < seconds_between_knocks { return none }
+  // It can't take another until it has drifted on.
+  claim if result is not none { @is_just_knocked() and not (old self).is_just_knocked() }
+
+  if not (@age - @knocked_at >= seconds_between_knocks) { return none }
   contact = try touch(@outline, other.outline)
   if not are_colliding(self, other, contact) { return none }
 
@@ -108,6 +111,8 @@ pub fn Plate.knock_against(edit self, other: Plate) -> Point? {
   @knocked_at = @age
   contact.point
 }
+
+pub spec fn Plate.is_just_knocked(self) -> Bool { identical(@knocked_at, @age) }
 
 spec fn collide_at(first: Plate, second: Plate, spot: Point) -> Bool {
   meet_at(first.outline, second.outline, spot)

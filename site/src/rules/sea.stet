@@ -50,13 +50,23 @@ pub fn Sea.safe_span(self) -> F64 { @swell.safe_span(@weather.full_span) }
 pub fn Sea.tick(edit self, is_raised: Bool) -> List<Event> {
   claim if @swell.is_calm() { Plate.knock_against never called }
   claim if not @swell.is_calm() { joined never called and Plate.grow never called }
+  claim if not @swell.is_calm() { laws.is_swell_tick(old self, self) }
 
   contacts = @float(is_raised)
   var events = List<Event>()
   if not @swell.is_calm() { @knock(contacts, edit events) }
+  spec knocked = @plates
   motion.bounce(edit @plates, contacts)
   if @swell.is_calm() { @freeze(contacts, edit events) } else { @bonds.clear() }
   @bend(edit events)
+  prove if not @swell.is_calm() {
+    laws.have_only_knocked((old @plates).map(plate => laws.after_floating(plate, @swell)), knocked)
+  }
+
+  prove if not @swell.is_calm() {
+    laws.have_only_snapped(knocked, @plates, @swell, @safe_span())
+  }
+
   events
 }
 
@@ -74,6 +84,8 @@ pub fn Sea.rest(edit self) {
 
 fn Sea.float(edit self, is_raised: Bool) -> List<Contact> {
   claim laws.have_only_drifted(old @plates, @plates)
+  claim identical(@plates, (old @plates).map(plate => laws.after_floating(plate, @swell)))
+  claim every contact in result { 0 <= contact.first < contact.second < @plates.size }
 
   @swell.advance(is_raised, tick_seconds)
   for edit plate in @plates {
@@ -85,7 +97,15 @@ fn Sea.float(edit self, is_raised: Bool) -> List<Contact> {
 }
 
 fn Sea.knock(edit self, contacts: [Contact], edit events: List<Event>) {
+  proved require every contact in contacts { contact.first != contact.second }
+  claim laws.have_only_knocked(old @plates, @plates)
+
   for contact in contacts {
+    invariant laws.have_only_knocked(old @plates, @plates)
+    invariant every at, plate in @plates {
+      identical(plate, (old @plates)[at]) or plate.is_just_knocked()
+    }
+
     // Each is struck by the other as it was before either lost a corner.
     (first, second) = (@plates[contact.first], @plates[contact.second])
     on_first = @plates[contact.first].knock_against(second)
@@ -95,11 +115,26 @@ fn Sea.knock(edit self, contacts: [Contact], edit events: List<Event>) {
 }
 
 fn Sea.bend(edit self, edit events: List<Event>) {
+  claim laws.have_only_snapped(old @plates, @plates, @swell, @safe_span())
+
   safe_span = @safe_span()
   for at in 0..@plates.size {
+    invariant @plates.size >= old @plates.size
+    invariant every later in at..old @plates.size {
+      identical(@plates[later], (old @plates)[later])
+    }
+
+    invariant laws.have_only_snapped(old @plates, @plates, @swell, safe_span)
+    invariant every extra in old @plates.size..@plates.size {
+      any done in 0..at {
+        laws.is_snap((old @plates)[done], @plates[done], @plates[extra], @swell, safe_span)
+      }
+    }
+
     @plates[at].bend(safe_span, tick_seconds)
     plate = @plates[at]
     (behind, ahead) = plate.snapped(@swell, safe_span, @next_id) else continue
+    prove laws.is_snap((old @plates)[at], behind, ahead, @swell, safe_span)
     crack = plate.long_axis().perpendicular() * plate.outline.mean_radius()
     events.push(:snap(plate.outline.center, crack))
     @plates[at] = behind
