@@ -1,9 +1,63 @@
 // All that a tick may do to the list of plates. `sea` and `game` are proved to keep to it, and none
 // of it runs.
 import ./motion
-import ./plate { Plate }
-import ./sea { Sea, tick_seconds }
+import ./plate { Plate, area_for, joined }
+import ./sea { Sea, Weather, tick_seconds }
 import ./swell { Swell }
+
+pub spec fn is_tick(was: Sea, now: Sea) -> Bool {
+  if now.swell.is_calm() { is_calm_tick(was, now) } else { is_swell_tick(was, now) }
+}
+
+// In a calm, plates drift, then grow if the ice is under its limit, and then two of them may join.
+pub spec fn is_calm_tick(was: Sea, now: Sea) -> Bool {
+  any drifted: List<Plate> {
+    have_only_drifted(was.plates, drifted) and have_only_frozen(drifted, now.plates, was.weather)
+  }
+}
+
+pub spec fn have_only_frozen(was: [Plate], now: [Plate], weather: Weather) -> Bool {
+  any grown: List<Plate> {
+    have_only_grown(was, grown, weather) and have_only_joined(grown, now)
+  }
+}
+
+// Under the limit, each plate is enlarged about its center, and there may be a new one with no rim.
+pub spec fn have_only_grown(was: [Plate], now: [Plate], weather: Weather) -> Bool {
+  if was.sum(plate => plate.outline.area) < area_for(weather.most_kilos) {
+    (now.size == was.size or (now.size == was.size + 1 and now[was.size].rim == 0.0))
+      and every at, plate in was { is_growth(plate, now[at]) }
+  } else {
+    are_unchanged(was, now)
+  }
+}
+
+pub spec fn is_growth(was: Plate, now: Plate) -> Bool {
+  now.id == was.id
+    and identical(now.rim, was.rim)
+    and any factor: F64 { identical(now.outline, was.outline.scaled(factor)) }
+}
+
+// A join takes the place of its own two plates. It leaves every other, even one that it covers.
+pub spec fn have_only_joined(was: [Plate], now: [Plate]) -> Bool {
+  are_unchanged(was, now) or any second in 0..was.size {
+    any first in 0..second { is_join_at(was, now, first, second) }
+  }
+}
+
+pub spec fn is_join_at(was: [Plate], now: [Plate], first: Int, second: Int) -> Bool {
+  require 0 <= first < second < was.size
+
+  now.size == was.size - 1
+    and is_join(was[first], was[second], now[first])
+    and every at, plate in now {
+      at == first or is_unchanged(was[if at < second { at } else { at + 1 }], plate)
+    }
+}
+
+pub spec fn is_join(first: Plate, second: Plate, now: Plate) -> Bool {
+  joined(first, second, now.id) is some(both) and is_unchanged(both, now)
+}
 
 // In a swell, plates drift, then knock, and then snap.
 pub spec fn is_swell_tick(was: Sea, now: Sea) -> Bool {

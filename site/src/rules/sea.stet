@@ -50,15 +50,18 @@ pub fn Sea.safe_span(self) -> F64 { @swell.safe_span(@weather.full_span) }
 pub fn Sea.tick(edit self, is_raised: Bool) -> List<Event> {
   claim if @swell.is_calm() { Plate.knock_against never called }
   claim if not @swell.is_calm() { joined never called and Plate.grow never called }
-  claim if not @swell.is_calm() { laws.is_swell_tick(old self, self) }
+  claim laws.is_tick(old self, self)
 
   contacts = @float(is_raised)
   var events = List<Event>()
   if not @swell.is_calm() { @knock(contacts, edit events) }
   spec knocked = @plates
   motion.bounce(edit @plates, contacts)
+  spec bounced = @plates
   if @swell.is_calm() { @freeze(contacts, edit events) } else { @bonds.clear() }
   @bend(edit events)
+  prove if @swell.is_calm() { laws.have_only_drifted(old @plates, bounced) }
+  prove if @swell.is_calm() { laws.have_only_frozen(bounced, @plates, @weather) }
   prove if not @swell.is_calm() {
     laws.have_only_knocked((old @plates).map(plate => laws.after_floating(plate, @swell)), knocked)
   }
@@ -116,6 +119,7 @@ fn Sea.knock(edit self, contacts: [Contact], edit events: List<Event>) {
 
 fn Sea.bend(edit self, edit events: List<Event>) {
   claim laws.have_only_snapped(old @plates, @plates, @swell, @safe_span())
+  claim if @swell.is_calm() { laws.are_unchanged(old @plates, @plates) }
 
   safe_span = @safe_span()
   for at in 0..@plates.size {
@@ -147,17 +151,28 @@ fn Sea.bend(edit self, edit events: List<Event>) {
 const growth_rate = 1.1
 
 fn Sea.freeze(edit self, contacts: [Contact], edit events: List<Event>) {
-  room = 1.0 - @plates.sum(plate => plate.outline.area) / area_for(@weather.most_kilos)
-  if room > 0.0 {
-    pace = @weather.cold * min(3.0 * room, 1.0) * tick_seconds
-    for edit plate in @plates { plate.grow(growth_rate * pace) }
-    if @rng.chance(3.0 * pace) { @seed_plate() }
-  }
+  proved require every contact in contacts { contact.first < contact.second }
+  claim laws.have_only_frozen(old @plates, @plates, @weather)
+
+  @grow()
+  spec grown = @plates
 
   // A join moves plates in the list, which spoils the other contacts, so they wait for a tick.
   if @tighten_bonds(contacts) is some(contact) and @join(contact) {
     events.push(:join(contact.touch.point))
   }
+
+  prove laws.have_only_joined(grown, @plates)
+}
+
+fn Sea.grow(edit self) {
+  claim laws.have_only_grown(old @plates, @plates, @weather)
+
+  (area, limit) = (@plates.sum(plate => plate.outline.area), area_for(@weather.most_kilos))
+  if not (area < limit) { return }
+  pace = @weather.cold * min(3.0 * (1.0 - area / limit), 1.0) * tick_seconds
+  for edit plate in @plates { plate.grow(growth_rate * pace) }
+  if @rng.chance(3.0 * pace) { @seed_plate() }
 }
 
 // Starts a tiny plate, if the spot that's drawn is open water.
@@ -197,6 +212,9 @@ fn seconds_to_join(first: Plate, second: Plate) -> F64 {
 }
 
 fn Sea.join(edit self, contact: Contact) -> Bool {
+  proved require contact.first < contact.second
+  claim laws.have_only_joined(old @plates, @plates)
+
   both = joined(@plates[contact.first], @plates[contact.second], @next_id) else return false
   @plates[contact.first] = both
   _ = @plates.remove(contact.second)
