@@ -63,6 +63,7 @@ pub fn Game.begin(edit self) {
 // The ice only changes shape while the party is on its way, so its places are settled once it's
 // here.
 pub fn Game.tick(edit self, is_raised: Bool) -> List<Event> {
+  claim if old @stage == :approaching { laws.is_tick(old @sea, @sea) }
   claim if old @stage != :approaching {
     laws.have_only_drifted(old @sea.plates, @sea.plates) and @stage == old @stage
   }

@@ -39,6 +39,16 @@ pub type Sea {
   next_id: Int,
   rng: Rng,
 }
+  // No plate is in the list twice, where two seals could each take it.
+  claim every at, plate in @plates {
+    plate.id < @next_id and every earlier in 0..at { @plates[earlier].id != plate.id }
+  }
+
+  // Whatever other files call, now or later, is a tick or leaves the ice to drift.
+  claim every pub method {
+    laws.is_tick(old self, self) or laws.have_only_drifted(old @plates, @plates)
+  }
+  claim every method { identical(@weather, old @weather) }
 
 pub fn Sea.new(weather: Weather, outlines: [Outline], seed: Int, rim: F64 = 0.0) -> Sea {
   plates = List.filled_by(outlines.size, id => Plate(id, outlines[id], rim))
