@@ -1,13 +1,20 @@
-import ./samples { is_convex, rectangle, water_between }
+import ./audit { expect_lawful }
+import ./samples { is_convex, rectangle }
 
 fn young_sea(seed: Int, count: Int = 14) -> Sea {
   var rng = random.new(seed)
   Sea(Weather {}, shapes.scatter(edit rng, count, area_for(50.0)), seed)
 }
 
+// Every tick is audited.
 fn Sea.run(edit self, is_raised: Bool, seconds: Int) -> List<Event> {
   var events = List<Event>()
-  for _ in 0..seconds * ticks_per_second { events.append(@tick(is_raised)) }
+  for _ in 0..seconds * ticks_per_second {
+    before = self
+    news = @tick(is_raised)
+    expect_lawful(before, self, news)
+    events.append(news)
+  }
 
   events
 }
@@ -57,36 +64,9 @@ test "a full swell breaks a sheet until its pieces are narrow enough" {
   expect sea.plates.size >= 8 and sea.plates.all(plate => plate.outline.span <= 125.0)
 }
 
-// Checks one tick against the brief from outside, by comparing the plates before and after it.
-fn expect_lawful(before: Sea, after: Sea, events: [Event]) {
-  var floated = copy before.plates
-  for edit plate in floated { plate.drift(tick_seconds) }
-
-  for plate in floated {
-    if after.plates.first_where(other => other.id == plate.id) is some(now) {
-      if after.swell.is_calm() {
-        expect now.outline.roundness().is_near(plate.outline.roundness(), 1e-9)
-      } else {
-        for corner in plate.outline.corners {
-          expect now.outline.corners.has(corner) or is_near_another(corner, plate, floated)
-        }
-      }
-    } else if after.swell.is_calm() {
-      expect events.any(event => event is :join(spot) and water_between(plate.outline, spot) < 1e-6)
-    } else {
-      expect plate.outline.span > after.safe_span()
-    }
-  }
-}
-
-fn is_near_another(corner: Point, owner: Plate, plates: [Plate]) -> Bool {
-  reach = 0.8 * owner.outline.mean_radius()
-  plates.any(other => other.id != owner.id and water_between(other.outline, corner) <= reach)
-}
-
 type Seconds = Int where 0 <= it <= 4
 
-test "whatever the rhythm, corners go only beside another plate, and joins are at a touch" (
+test "whatever the rhythm, corners go only in collisions, and joins are at a touch" (
   seed: Int,
   spells: [Seconds; 4],
 ) {
@@ -94,12 +74,7 @@ test "whatever the rhythm, corners go only beside another plate, and joins are a
 
   var sea = young_sea(seed, count: 6)
   for at, seconds in spells {
-    for _ in 0..seconds * ticks_per_second {
-      before = sea
-      events = sea.tick(at % 2 == 1)
-      expect_lawful(before, sea, events)
-    }
-
+    _ = sea.run(at % 2 == 1, seconds)
     expect sea.plates.all(
       plate => is_convex(plate.outline) and plate.outline.center.length() < 600.0
     )
