@@ -1,3 +1,4 @@
+import ./audit { expect_lawful }
 import ./game { Game }
 import ./samples { is_convex, water_between }
 
@@ -42,11 +43,17 @@ fn play_carefully(take game: Game, margin: F64, wants_round: Bool = false) -> Ga
   game
 }
 
+fn audited_tick(edit game: Game, is_raised: Bool) {
+  (before, is_in_play) = (game.sea, game.stage == :approaching)
+  events = game.tick(is_raised)
+  if is_in_play { expect_lawful(before, game.sea, events) }
+}
+
 fn play_steadily(level: Level, is_raised: Bool) -> Game {
   var game = Game(level)
   game.begin()
   while game.stage == :approaching {
-    _ = game.tick(is_raised)
+    audited_tick(edit game, is_raised)
     game.call_in()
   }
 
@@ -61,6 +68,8 @@ test "a careful player can earn all three stars on every level" {
 }
 
 test "a calm alone seats nobody, and a swell alone only wins the first level" {
+  set_time_limit(120s)
+
   level = each(Level.all)
   expect play_steadily(level, false).places().all(place => place is none)
   expect play_steadily(level, true).has_room_for_all() == (level == :first_ice)
@@ -81,7 +90,7 @@ test "no rhythm leaves a level with broken, lost, piled-up or countless plates" 
   game.begin()
   while game.stage == :approaching {
     is_raised = rng.chance(0.5)
-    for _ in 0..rng.between(5, 400) { _ = game.tick(is_raised) }
+    for _ in 0..rng.between(5, 400) { audited_tick(edit game, is_raised) }
 
     expect game.sea.plates.size < 120
     for plate in game.sea.plates {
