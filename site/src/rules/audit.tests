@@ -6,7 +6,7 @@ import ./outline { Outline }
 import ./plate { Plate }
 import ./point { Point, distance, point }
 import ./reshaping
-import ./samples { is_convex, water_between }
+import ./samples { is_convex, is_on, water_between }
 import ./sea { Event, Sea }
 
 const tick = 1.0 / 30.0
@@ -30,7 +30,7 @@ pub fn expect_lawful(before: Sea, after: Sea, events: [Event]) {
   expect fresh.all(plate => is_convex(plate.outline))
   changes = Changes { floated, kept, gone, fresh }
   if after.swell.height < 0.12 {
-    expect_calm(changes, before, events)
+    expect_calm(changes, before, after, events)
   } else {
     expect_swell(changes, after, events)
   }
@@ -64,10 +64,6 @@ fn after_floating(plate: Plate, sea: Sea) -> Plate {
 fn expect_corners(outline: Outline, corners: [Point]) {
   expect outline.corners.size == corners.size
   expect every at, corner in corners { distance(outline.corners[at], corner) < rounding }
-}
-
-fn is_on(outline: Outline, spot: Point) -> Bool {
-  distance(outline.center, spot) <= outline.radius + 1.0 and water_between(outline, spot) < rounding
 }
 
 fn lies_within(inner: Outline, outer: Outline) -> Bool {
@@ -131,7 +127,9 @@ fn is_struck_at(plate: Plate, spot: Point, fates: [Fate]) -> Bool {
   })
 }
 
-fn speed_at(plate: Plate, arm: Point) -> Point { plate.velocity + point(-arm.y, arm.x) * plate.spin }
+fn speed_at(plate: Plate, arm: Point) -> Point {
+  plate.velocity + point(-arm.y, arm.x) * plate.spin
+}
 
 fn center_of(pieces: [Plate]) -> Point {
   (first, last) = (pieces[0].outline, pieces[pieces.size - 1].outline)
@@ -153,7 +151,7 @@ fn is_too_wide_on_a_crest(outline: Outline, sea: Sea) -> Bool {
     and outline.corners.any(from => outline.corners.any(to => distance(from, to) > limit))
 }
 
-fn expect_calm(changes: Changes, before: Sea, events: [Event]) {
+fn expect_calm(changes: Changes, before: Sea, after: Sea, events: [Event]) {
   for (was, now) in changes.kept {
     expect_grown(was.outline, now.outline, before)
     expect now.rim == was.rim
@@ -174,12 +172,17 @@ fn expect_calm(changes: Changes, before: Sea, events: [Event]) {
     expect changes.gone.all(was => is_on(was.outline, spot))
     expect_joined(changes.gone, both, before)
   }
+
+  // But for the water that a join freezes, the ice only passes its limit by one last seed.
+  frozen = kilos_of(joins) - joins.sum(both => both.cores.sum(core => core.area)) / area_per_kilo
+  most = max(kilos_of(before.plates), before.weather.most_kilos + 4.0)
+  expect kilos_of(after.plates) - frozen <= most + rounding
 }
 
+fn kilos_of(plates: [Plate]) -> F64 { plates.sum(plate => plate.outline.area) / area_per_kilo }
+
 // The share of the limit that the ice hasn't yet reached.
-fn room_in(sea: Sea) -> F64 {
-  1.0 - sea.plates.sum(plate => plate.outline.area) / (area_per_kilo * sea.weather.most_kilos)
-}
+fn room_in(sea: Sea) -> F64 { 1.0 - kilos_of(sea.plates) / sea.weather.most_kilos }
 
 // It has the same shape, and is a little larger just if the ice is under its limit.
 fn expect_grown(was: Outline, now: Outline, before: Sea) {

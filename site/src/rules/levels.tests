@@ -1,6 +1,7 @@
 import ./audit { expect_lawful }
 import ./game { Game }
-import ./samples { is_convex, water_between }
+import ./samples { is_convex, is_on }
+import ./sea { ticks_per_second }
 
 // Whether there's a plate for each seal, allowing for the share that's lost in rounding one, and
 // for snapping those that are far too large.
@@ -43,17 +44,43 @@ fn play_carefully(take game: Game, margin: F64, wants_round: Bool = false) -> Ga
   game
 }
 
-fn audited_tick(edit game: Game, is_raised: Bool) {
+// The plates that lie over another's center, each with the one that's under it, by position.
+fn piles_in(game: Game) -> List<(Int, Int)> {
+  var piles = List<(Int, Int)>()
+  for top, upper in game.sea.plates {
+    for under, lower in game.sea.plates {
+      if top != under and is_on(upper.outline, lower.outline.center) { piles.push((top, under)) }
+    }
+  }
+
+  piles
+}
+
+// It remembers for how many ticks each plate's center has been covered, by the plate's id.
+type Auditor { ticks_covered: Map<Int, Int> = Map() }
+
+fn Auditor.tick(edit self, edit game: Game, is_raised: Bool) {
   (before, is_in_play) = (game.sea, game.stage == :approaching)
   events = game.tick(is_raised)
   if is_in_play { expect_lawful(before, game.sea, events) }
+
+  // No pile lasts, and none has a seal's place both above and below.
+  var ticks_covered = Map<Int, Int>()
+  for (top, under) in piles_in(game) {
+    id = game.sea.plates[under].id
+    ticks_covered[id] = (@ticks_covered.get(id) else 0) + 1
+    expect not (game.places().has(top) and game.places().has(under))
+  }
+
+  expect ticks_covered.all((_, ticks) => ticks <= 2 * ticks_per_second)
+  @ticks_covered = ticks_covered
 }
 
 fn play_steadily(level: Level, is_raised: Bool) -> Game {
-  var game = Game(level)
+  var game = Game(level), auditor = Auditor {}
   game.begin()
   while game.stage == :approaching {
-    audited_tick(edit game, is_raised)
+    auditor.tick(edit game, is_raised)
     game.call_in()
   }
 
@@ -75,22 +102,21 @@ test "a calm alone seats nobody, and a swell alone only wins the first level" {
   expect play_steadily(level, true).has_room_for_all() == (level == :first_ice)
 }
 
-// Whether one plate's center is on another, which the bouncing should soon put right.
-fn has_pile_up(game: Game) -> Bool {
-  plates = game.sea.plates
-  plates.any(top => plates.any(under => {
-    under.id != top.id and water_between(under.outline, top.outline.center) == 0.0
-  }))
+test "joins take the ice far past a level's limit" {
+  set_time_limit(120s)
+
+  sea = play_steadily(:old_whiskers, false).sea
+  expect sea.weather.most_kilos == 2800.0 and sea.plates.sum(plate => plate.kilos()) > 4000
 }
 
 test "no rhythm leaves a level with broken, lost, piled-up or countless plates" {
   set_time_limit(120s)
 
-  var game = Game(each(Level.all)), rng = random.new(each(0..3))
+  var game = Game(each(Level.all)), rng = random.new(each(0..3)), auditor = Auditor {}
   game.begin()
   while game.stage == :approaching {
     is_raised = rng.chance(0.5)
-    for _ in 0..rng.between(5, 400) { audited_tick(edit game, is_raised) }
+    for _ in 0..rng.between(5, 400) { auditor.tick(edit game, is_raised) }
 
     expect game.sea.plates.size < 120
     for plate in game.sea.plates {
@@ -99,7 +125,7 @@ test "no rhythm leaves a level with broken, lost, piled-up or countless plates" 
     }
   }
 
-  for _ in 0..90 { _ = game.tick(false) }
+  for _ in 0..90 { auditor.tick(edit game, false) }
 
-  expect not has_pile_up(game)
+  expect piles_in(game).is_empty()
 }

@@ -40,3 +40,8 @@ pub fn water_between(outline: Outline, spot: Point) -> F64 {
 
   if is_inside { 0.0 } else { least }
 }
+
+// The first test only saves time.
+pub fn is_on(outline: Outline, spot: Point) -> Bool {
+  distance(outline.center, spot) <= outline.radius + 1.0 and water_between(outline, spot) < 1e-6
+}

@@ -19,7 +19,8 @@ pub data Weather {
   // The widest plate that can ride a full swell.
   full_span: F64 = 125.0,
 
-  // The ice stops growing when all of it together could bear this much.
+  // Plates stop growing, and no new ones start, while all of them together could bear this much.
+  // Joins go on, and the water that they freeze takes the ice past it.
   most_kilos: F64 = 2800.0,
 }
 

@@ -1,5 +1,5 @@
 import ./audit { expect_lawful }
-import ./samples { is_convex, rectangle }
+import ./samples { is_convex, rectangle, water_between }
 
 fn young_sea(seed: Int, count: Int = 14) -> Sea {
   var rng = random.new(seed)
@@ -50,6 +50,52 @@ test "ice stops growing at the weather's limit, and doesn't shrink above it" {
   var sea = Sea(Weather { most_kilos: 100.0 }, [rectangle(-50.0, -50.0, 100.0, 100.0)], 1)
   _ = sea.run(false, 10)
   expect sea.area() == 10_000.0
+}
+
+test "growth brings the ice up to its limit, and one last seed at most takes it past" {
+  // It starts 5 kg short, and makes up about a quarter of what's lacking in each second.
+  weather = Weather { cold: 2.2, most_kilos: 205.0 }
+  var sea = Sea(weather, [rectangle(-50.0, -50.0, 100.0, 100.0)], each(0..8))
+  expect sea.run(false, 8).is_empty()
+  expect area_for(204.0) < sea.area() <= area_for(209.0)
+}
+
+test "plates still join above the limit, and gain the water between them" {
+  // They overlap at one corner, so their hull takes in two triangles of 49 by 49.
+  squares = [rectangle(-49.5, -49.5, 50.0, 50.0), rectangle(-0.5, -0.5, 50.0, 50.0)]
+  var sea = Sea(Weather { cold: 1e4, most_kilos: 10.0 }, squares, 1)
+  expect sea.run(false, 1).size == 1
+  expect sea.area().is_near(2.0 * 2500.0 - 1.0 + 49.0 * 49.0, 1e-6)
+}
+
+// A long plate and one across its end have just joined, over a pancake in the angle between them.
+fn sea_with_a_covered_pancake() -> Sea {
+  var rng = random.new(1)
+  pancake = shapes.polygon(edit rng, point(-5.0, -5.0), area_for(35.0), 20, stretch: 1.0)
+  arms = [rectangle(-60.0, -60.0, 160.0, 25.0), rectangle(-59.0, -35.5, 25.0, 135.0)]
+  var sea = Sea(Weather { cold: 1e4, most_kilos: 10.0 }, arms + [pancake], 1, rim: 1.0)
+  _ = sea.tick(false)
+  Sea { ..sea, weather: Weather { most_kilos: 10.0 } }
+}
+
+test "a plate that a join covers stays whole, and is out in two seconds, whatever the sea does" {
+  var sea = sea_with_a_covered_pancake()
+  [both, pancake] = copy sea.plates else panic("there are {sea.plates.size} plates")
+  expect pancake.outline.corners.all(corner => water_between(both.outline, corner) == 0.0)
+  expect pancake.is_pancake() and pancake.outline.area.is_near(area_for(35.0), 1e-6)
+  expect not both.is_pancake()
+
+  match each("calm", "swell", "arrived") {
+    "calm" => _ = sea.run(false, 2)
+    "swell" => _ = sea.run(true, 2)
+    else => for _ in 0..2 * ticks_per_second { sea.rest() }
+  }
+
+  expect sea.plates.size == 2 and sea.plates[1].id == pancake.id
+
+  // Plates at rest overlap a little.
+  freed = sea.plates[1].outline
+  expect water_between(sea.plates[0].outline, freed.center) > freed.mean_radius() - 2.0
 }
 
 test "a plate on its own keeps every corner in the highest swell" {
