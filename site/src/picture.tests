@@ -2,16 +2,20 @@ import test_tabs { BrowserTab, TestColor, css, wait }
 import ./drawing/camera { Camera }
 import ./drawing/ice
 import ./rules/game { Game }
+import ./rules/levels { Level }
+import ./rules/plate { Plate }
 import ./rules/sea { ticks_per_second }
-import ./visits { first_level }
+import ./visits { begin_level, first_level }
 
 with test_tabs
 
-// The first level, played without a page, with the swell held until `seconds` after the arrival.
-fn held_throughout(seconds: Int) -> Game {
-  var game = Game(:first_ice)
+// A level played without a page, for these seconds of calm and then of swell.
+fn played(level: Level, calm: Int, swell: Int) -> Game {
+  var game = Game(level)
   game.begin()
-  for _ in 0..(60 + seconds) * ticks_per_second { _ = game.tick(true) }
+  for tick in 0..(calm + swell) * ticks_per_second {
+    _ = game.tick(tick >= calm * ticks_per_second)
+  }
 
   game
 }
@@ -30,7 +34,7 @@ test "the panel and the canvas show each pup on the plate that the rules give it
   tab = first_level()
   tab.key_down("space")
   wait(74s)
-  game = held_throughout(14)
+  game = played(:first_ice, calm: 0, swell: 74)
 
   // Worked out afresh: pups all weigh 30 kg, so they take the five smallest pancakes of that size.
   pancakes = game.sea.plates.filter(plate => plate.is_pancake() and plate.kilos() >= 30)
@@ -69,10 +73,7 @@ test "during play, gold rings go round the chosen plates and no others" {
   tab.press("p")
   wait(12s)
 
-  var game = Game(:first_ice)
-  game.begin()
-  for _ in 0..12 * ticks_per_second { _ = game.tick(true) }
-
+  game = played(:first_ice, calm: 0, swell: 12)
   expect game.has_room_for_all()
   for at, plate in game.sea.plates {
     shift = ice.pose_of(plate, game.sea.swell, 0.0).center - plate.outline.center
@@ -83,5 +84,79 @@ test "during play, gold rings go round the chosen plates and no others" {
     })
 
     expect (golden >= 2) == game.places().has(at)
+  }
+}
+
+// `fur` and `head` are the colors in the middle of its back and on its brow.
+data Guest { name: Text, kilos: Int, fur: (Int, Int, Int), head: (Int, Int, Int) }
+
+const hooded = Guest { name: "Hooded seal", kilos: 240, fur: (143, 159, 178), head: (92, 103, 120) }
+const harp = Guest { name: "Harp seal", kilos: 140, fur: (203, 203, 196), head: (86, 90, 100) }
+const ribbon = Guest { name: "Ribbon seal", kilos: 90, fur: (61, 52, 52), head: (90, 76, 72) }
+const ringed = Guest { name: "Ringed seal", kilos: 60, fur: (111, 127, 138), head: (131, 147, 157) }
+const pup = Guest { name: "Pup", kilos: 30, fur: (255, 243, 217), head: (255, 250, 236) }
+
+const mixed_party: List<Guest> = [hooded, harp, harp, ribbon, ringed, pup, pup]
+
+// The brief's rule, worked out afresh.
+fn plates_for(party: [Guest], game: Game) -> List<Plate?> {
+  var free = game.sea.plates.filter(plate => plate.is_pancake()).sorted_by(plate => plate.kilos())
+  party.map(guest => free.remove(try free.find_where(plate => plate.kilos() >= guest.kilos)))
+}
+
+fn is_like(color: TestColor, wanted: (Int, Int, Int)) -> Bool {
+  (red, green, blue) = wanted
+  (color.r - red).abs() + (color.g - green).abs() + (color.b - blue).abs() <= 15
+}
+
+fn rows_of(plates: [Plate?], unplaced: Str) -> List<Text> {
+  plates.map(plate => plate.map(chosen => "{chosen.kilos()} kg pancake") else unplaced)
+}
+
+test "in a mixed party, the panel and the canvas give each seal its own plate" {
+  set_time_limit(240s)
+
+  tab = begin_level(5)
+  wait(15s)
+  tab.key_down("space")
+  wait(79s)
+  game = played(:from_nothing, calm: 15, swell: 79)
+  chosen = plates_for(mixed_party, game)
+
+  // The order of choosing matters here: the pups would take the ribbon seal's plate if they could.
+  expect chosen.map(plate => plate is not none) == [false, false, false, true, true, true, true]
+  expect (chosen[3]?.kilos() else 0) < (chosen[5]?.kilos() else 0)
+
+  expect tab.texts(css(".name")) == mixed_party.map(guest => guest.name)
+  expect tab.texts(css(".weight")) == mixed_party.map(guest => "{guest.kilos} kg")
+  expect tab.texts(css(".place")) == rows_of(chosen, "left swimming")
+  expect tab.texts(css(".placed .name")) == ["Ribbon seal", "Ringed seal", "Pup", "Pup"]
+  expect tab.is_visible("3 seals are still swimming") and tab.count(css(".goals .won")) == 0
+
+  for plate in game.sea.plates {
+    color = color_over(tab, game, plate.outline.center)
+    resting = chosen.find_where(other => other?.id == plate.id).map(turn => mixed_party[turn].name)
+    expect mixed_party.first_where(guest => is_like(color, guest.fur))?.name == resting
+  }
+}
+
+test "during play, a mixed party's places have their own seals' faces" {
+  set_time_limit(180s)
+
+  tab = begin_level(5)
+  wait(25s)
+  tab.key_down("space")
+  wait(25s)
+  tab.press("p")
+  wait(12s)
+  game = played(:from_nothing, calm: 25, swell: 25)
+  chosen = plates_for(mixed_party, game)
+  expect chosen.map(plate => plate is not none) == [false, true, true, true, true, true, true]
+
+  expect tab.texts(css(".place")) == rows_of(chosen, "no place yet")
+  for turn, guest in mixed_party {
+    plate = chosen[turn] else continue
+    brow = ice.pose_of(plate, game.sea.swell, 0.0).center - point(0.0, 9.5)
+    expect is_like(color_over(tab, game, brow), guest.head)
   }
 }

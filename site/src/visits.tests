@@ -34,3 +34,11 @@ pub fn win(tab: BrowserTab) {
   tab.press("c")
   wait(3s)
 }
+
+pub fn begin_level(number: Int) -> BrowserTab {
+  tab = visit()
+  tab.click("Levels")
+  tab.click(css(".levels li:nth-child({number}) button"))
+  tab.click("Begin")
+  tab
+}
