@@ -31,6 +31,21 @@ test "holding Space wins the first level, and the next one opens" {
   expect tab.texts(css(".weight")) == ["90 kg", "90 kg", "90 kg", "30 kg", "30 kg", "30 kg"]
 }
 
+test "a party that's called in as the clock shows 20 earns the third star, and at 19 it doesn't" {
+  set_time_limit(120s)
+
+  (time, clock, is_early) = each((40.75s, 20, true), (41.25s, 19, false))
+  tab = first_level()
+  tab.key_down("space")
+  wait(time)
+  expect seconds_left(tab) == clock
+  tab.press("c")
+  wait(3s)
+  won = tab.texts(css(".goals .won"))
+  expect won.has("A place for every seal") and won.has("20 seconds to spare") == is_early
+  expect tab.stored(:local, "progress") == `{"stars":{"first_ice":` + "{won.size}}}"
+}
+
 test "doing nothing leaves everyone swimming, and the level can be played again" {
   set_time_limit(120s)
 
