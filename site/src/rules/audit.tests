@@ -6,7 +6,7 @@ import ./outline { Outline }
 import ./plate { Plate }
 import ./point { Point, distance, point }
 import ./reshaping
-import ./samples { is_convex, is_on, water_between }
+import ./samples { is_convex, is_on, water_between, width_of }
 import ./sea { Event, Sea }
 
 const tick = 1.0 / 30.0
@@ -75,8 +75,15 @@ data Fate { was: Plate, pieces: List<Plate> }
 
 fn expect_swell(changes: Changes, after: Sea, events: [Event]) {
   var fates = changes.kept.map(((was, now)) => Fate { was, pieces: [now] })
-  for (_, now) in changes.kept {
-    expect not (now.strain == 1.0 and is_too_wide_on_a_crest(now.outline, after))
+  expect after.bonds.size == 0
+
+  // A plate that's too wide is ready to snap after 1.1 seconds, and then the next crest takes it.
+  for (was, now) in changes.kept {
+    change = if is_too_wide(now.outline, after) { tick / 1.1 } else { -tick }
+    expect now.strain.is_near((was.strain + change).clamp(0.0, 1.0), rounding)
+    expect not (now.strain == 1.0
+      and is_too_wide(now.outline, after)
+      and is_on_a_crest(now.outline, after))
   }
 
   // Every plate that's gone has left two halves, and nothing else is new.
@@ -141,14 +148,26 @@ fn expect_halves(behind: Plate, ahead: Plate, sea: Sea) {
   whole = reshaping.wrapped(behind.outline, ahead.outline) else panic("the halves are empty")
   expect whole.area.is_near(behind.outline.area + ahead.outline.area, 1e-3)
   expect is_on(behind.outline, whole.center) and is_on(ahead.outline, whole.center)
-  expect is_too_wide_on_a_crest(whole, sea) and behind.rim == ahead.rim
+  expect is_too_wide(whole, sea) and is_on_a_crest(whole, sea)
+  expect behind.rim == ahead.rim and behind.strain == 0.0 and ahead.strain == 0.0
+
+  // The crack is at right angles to the plate's greatest width.
+  ends = behind.outline.corners.filter(corner => ahead.outline.corners.has(corner))
+  expect ends.size == 2
+  (crack, width) = ((ends[1] - ends[0]).normalize_or_zero(), width_of(whole))
+  expect whole.corners.any(from => whole.corners.any(to => {
+    distance(from, to).is_near(width, rounding) and crack.dot(to - from).abs() < 1e-3
+  }))
 }
 
-fn is_too_wide_on_a_crest(outline: Outline, sea: Sea) -> Bool {
+fn is_too_wide(outline: Outline, sea: Sea) -> Bool {
   limit = sea.weather.full_span / sea.swell.height
+  2.0 * outline.radius + 1.0 > limit and width_of(outline) > limit
+}
+
+fn is_on_a_crest(outline: Outline, sea: Sea) -> Bool {
   along = 0.96 * outline.center.x + 0.28 * outline.center.y
   (tau * along / 330.0 - sea.swell.phase).cos() > 0.9
-    and outline.corners.any(from => outline.corners.any(to => distance(from, to) > limit))
 }
 
 fn expect_calm(changes: Changes, before: Sea, after: Sea, events: [Event]) {
@@ -162,6 +181,13 @@ fn expect_calm(changes: Changes, before: Sea, after: Sea, events: [Event]) {
   for seed in seeds {
     expect seed.outline.area.is_near(4.0 * area_per_kilo, rounding) and seed.rim == 0.0
     expect changes.floated.all(plate => water_between(plate.outline, seed.outline.center) >= 14.0)
+  }
+
+  // Plates only go on freezing together while they touch.
+  for ids, bond in after.bonds {
+    expect changes.floated.count(
+      plate => [ids.0, ids.1].has(plate.id) and is_on(plate.outline, bond.spot)
+    ) == 2
   }
 
   // Either nothing is gone, or two plates have become one.

@@ -1,11 +1,17 @@
 import ./point { point }
-import ./samples { is_convex, rectangle, some_outline }
+import ./samples { is_convex, rectangle, some_outline, width_of }
 
 test "a rectangle is measured as it would be by hand" {
   outline = rectangle(10.0, 20.0, 80.0, 60.0)
   expect outline.area == 4800.0 and outline.center == point(50.0, 50.0)
   expect outline.radius == 50.0 and outline.span == 100.0
   expect outline.roundness().is_near(0.611, 0.001)
+}
+
+test "the span and the radius reach the farthest corners, whichever those are" (seed: Int) {
+  outline = some_outline(seed)
+  farthest = outline.corners.map(corner => distance(outline.center, corner)).max() else 0.0
+  expect outline.span.is_near(width_of(outline), 1e-6) and outline.radius.is_near(farthest, 1e-6)
 }
 
 test "corners that enclose nothing make no outline" {

@@ -45,3 +45,7 @@ pub fn water_between(outline: Outline, spot: Point) -> F64 {
 pub fn is_on(outline: Outline, spot: Point) -> Bool {
   distance(outline.center, spot) <= outline.radius + 1.0 and water_between(outline, spot) < 1e-6
 }
+
+pub fn width_of(outline: Outline) -> F64 {
+  outline.corners.flat_map(from => outline.corners.map(to => distance(from, to))).max() else 0.0
+}

@@ -110,6 +110,15 @@ test "a full swell breaks a sheet until its pieces are narrow enough" {
   expect sea.plates.size >= 8 and sea.plates.all(plate => plate.outline.span <= 125.0)
 }
 
+test "a crack heals while the sea rests" {
+  var sea = Sea(Weather {}, [rectangle(-150.0, -100.0, 300.0, 200.0)], 1)
+  _ = sea.run(true, 2)
+  expect sea.plates[0].strain > 0.5
+  for _ in 0..ticks_per_second { sea.rest() }
+
+  expect sea.plates[0].strain == 0.0
+}
+
 type Seconds = Int where 0 <= it <= 4
 
 test "whatever the rhythm, corners go only in collisions, and joins are at a touch" (
