@@ -63,7 +63,10 @@ pub fn Game.begin(edit self) {
 // The ice only changes shape while the party is on its way, so its places are settled once it's
 // here.
 pub fn Game.tick(edit self, is_raised: Bool) -> List<Event> {
-  claim if old @stage == :approaching { laws.is_tick(old @sea, @sea) }
+  claim if old @stage == :approaching {
+    laws.is_tick(old @sea, @sea) and laws.follows_the_hold(old @sea.swell, @sea.swell, is_raised)
+  }
+
   claim if old @stage != :approaching {
     laws.have_only_drifted(old @sea.plates, @sea.plates) and @stage == old @stage
   }
@@ -145,4 +148,8 @@ pub fn Game.stars(self) -> Stars {
   }
 }
 
-pub fn Stars.count(self) -> Int { [@all_rest, @is_round, @is_early].count(is_won => is_won) }
+pub fn Stars.count(self) -> Int {
+  claim result == Int(@all_rest) + Int(@is_round) + Int(@is_early)
+
+  [@all_rest, @is_round, @is_early].count(is_won => is_won)
+}

@@ -9,8 +9,17 @@ pub spec fn is_tick(was: Sea, now: Sea) -> Bool {
   if now.swell.is_calm() { is_calm_tick(was, now) } else { is_swell_tick(was, now) }
 }
 
+// The swell goes by the player's hold and nothing else.
+pub spec fn follows_the_hold(was: Swell, now: Swell, is_raised: Bool) -> Bool {
+  opaque
+
+  var advanced = was
+  advanced.advance(is_raised, tick_seconds)
+  identical(now, advanced)
+}
+
 // In a calm, plates drift, then grow if the ice is under its limit, and then two of them may join.
-pub spec fn is_calm_tick(was: Sea, now: Sea) -> Bool {
+spec fn is_calm_tick(was: Sea, now: Sea) -> Bool {
   any drifted: List<Plate> {
     have_only_drifted(was.plates, drifted) and have_only_frozen(drifted, now.plates, was.weather)
   }
@@ -32,7 +41,7 @@ pub spec fn have_only_grown(was: [Plate], now: [Plate], weather: Weather) -> Boo
   }
 }
 
-pub spec fn is_growth(was: Plate, now: Plate) -> Bool {
+spec fn is_growth(was: Plate, now: Plate) -> Bool {
   now.id == was.id
     and identical(now.rim, was.rim)
     and any factor: F64 { identical(now.outline, was.outline.scaled(factor)) }
@@ -45,7 +54,7 @@ pub spec fn have_only_joined(was: [Plate], now: [Plate]) -> Bool {
   }
 }
 
-pub spec fn is_join_at(was: [Plate], now: [Plate], first: Int, second: Int) -> Bool {
+spec fn is_join_at(was: [Plate], now: [Plate], first: Int, second: Int) -> Bool {
   require 0 <= first < second < was.size
 
   now.size == was.size - 1
@@ -55,20 +64,24 @@ pub spec fn is_join_at(was: [Plate], now: [Plate], first: Int, second: Int) -> B
     }
 }
 
-pub spec fn is_join(first: Plate, second: Plate, now: Plate) -> Bool {
+spec fn is_join(first: Plate, second: Plate, now: Plate) -> Bool {
   joined(first, second, now.id) is some(both) and is_unchanged(both, now)
 }
 
 // In a swell, plates drift, then knock, and then snap.
-pub spec fn is_swell_tick(was: Sea, now: Sea) -> Bool {
-  floated = was.plates.map(plate => after_floating(plate, now.swell))
+spec fn is_swell_tick(was: Sea, now: Sea) -> Bool {
   any knocked: List<Plate> {
-    have_only_knocked(floated, knocked)
+    have_only_knocked(all_floated(was.plates, now.swell), knocked)
       and have_only_snapped(knocked, now.plates, now.swell, now.safe_span())
   }
 }
 
-pub spec fn after_floating(plate: Plate, swell: Swell) -> Plate {
+// Where the plates have drifted to, with the speeds at which they'll meet.
+pub spec fn all_floated(plates: [Plate], swell: Swell) -> [Plate] {
+  plates.map(plate => after_floating(plate, swell))
+}
+
+spec fn after_floating(plate: Plate, swell: Swell) -> Plate {
   var floated = plate
   floated.drift(tick_seconds)
   motion.carry(edit floated, swell, tick_seconds)
@@ -84,7 +97,7 @@ pub spec fn have_only_knocked(was: [Plate], now: [Plate]) -> Bool {
   }
 }
 
-pub spec fn is_knock(was: Plate, other: Plate, now: Plate) -> Bool {
+spec fn is_knock(was: Plate, other: Plate, now: Plate) -> Bool {
   var struck = was
   spot = struck.knock_against(other)
   spot is not none and identical(now, struck)
@@ -112,7 +125,7 @@ pub spec fn is_snap(was: Plate, behind: Plate, ahead: Plate, swell: Swell, safe_
 }
 
 // The same plate in the same place. Only its speed and its strain may differ.
-pub spec fn is_unchanged(was: Plate, now: Plate) -> Bool {
+spec fn is_unchanged(was: Plate, now: Plate) -> Bool {
   now.id == was.id and identical(now.outline, was.outline) and identical(now.rim, was.rim)
 }
 
@@ -125,9 +138,18 @@ pub spec fn have_only_drifted(was: [Plate], now: [Plate]) -> Bool {
   now.size == was.size and every at, plate in was { has_only_drifted(plate, now[at]) }
 }
 
-pub spec fn has_only_drifted(was: Plate, now: Plate) -> Bool {
+spec fn has_only_drifted(was: Plate, now: Plate) -> Bool {
   (turn, slide) = (was.spin * tick_seconds, was.velocity * tick_seconds)
   now.id == was.id
     and identical(now.rim, was.rim)
     and identical(now.outline, was.outline.moved(was.outline.center, turn, slide))
+}
+
+pub proof fn bending_keeps_frozen(was: [Plate], frozen: [Plate], bent: [Plate], weather: Weather) {
+  require have_only_frozen(was, frozen, weather), are_unchanged(frozen, bent)
+  claim have_only_frozen(was, bent, weather)
+
+  prove every grown: List<Plate> {
+    if have_only_joined(grown, frozen) { have_only_joined(grown, bent) }
+  }
 }

@@ -9,6 +9,8 @@ import ./touch { Touch, touch }
 pub data Contact { first: Int, second: Int, touch: Touch }
 
 pub fn find_contacts(plates: [Plate]) -> List<Contact> {
+  claim every contact in result { 0 <= contact.first < contact.second < plates.size }
+
   var contacts = List<Contact>()
   for second in 0..plates.size {
     for first in 0..second {

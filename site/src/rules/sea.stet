@@ -50,6 +50,7 @@ pub type Sea {
     laws.is_tick(old self, self) or laws.have_only_drifted(old @plates, @plates)
   }
   claim every method { identical(@weather, old @weather) }
+  claim every method except [tick, rest, float] { identical(@swell, old @swell) }
 
 pub fn Sea.new(weather: Weather, outlines: [Outline], seed: Int, rim: F64 = 0.0) -> Sea {
   plates = List.filled_by(outlines.size, id => Plate(id, outlines[id], rim))
@@ -62,6 +63,7 @@ pub fn Sea.tick(edit self, is_raised: Bool) -> List<Event> {
   claim if @swell.is_calm() { Plate.knock_against never called }
   claim if not @swell.is_calm() { joined never called and Plate.grow never called }
   claim laws.is_tick(old self, self)
+  claim laws.follows_the_hold(old @swell, @swell, is_raised)
 
   contacts = @float(is_raised)
   var events = List<Event>()
@@ -70,15 +72,18 @@ pub fn Sea.tick(edit self, is_raised: Bool) -> List<Event> {
   motion.bounce(edit @plates, contacts)
   spec bounced = @plates
   if @swell.is_calm() { @freeze(contacts, edit events) } else { @bonds.clear() }
+  spec frozen = @plates
   @bend(edit events)
-  prove if @swell.is_calm() { laws.have_only_drifted(old @plates, bounced) }
-  prove if @swell.is_calm() { laws.have_only_frozen(bounced, @plates, @weather) }
-  prove if not @swell.is_calm() {
-    laws.have_only_knocked((old @plates).map(plate => laws.after_floating(plate, @swell)), knocked)
-  }
 
-  prove if not @swell.is_calm() {
-    laws.have_only_snapped(knocked, @plates, @swell, @safe_span())
+  // These name the lists that the plates passed through, which the laws ask for.
+  proof {
+    if @swell.is_calm() {
+      prove laws.have_only_drifted(old @plates, bounced)
+      laws.bending_keeps_frozen(bounced, frozen, @plates, @weather)
+    } else {
+      prove laws.have_only_knocked(laws.all_floated(old @plates, @swell), knocked)
+      prove laws.have_only_snapped(knocked, @plates, @swell, @safe_span())
+    }
   }
 
   events
@@ -98,8 +103,8 @@ pub fn Sea.rest(edit self) {
 
 fn Sea.float(edit self, is_raised: Bool) -> List<Contact> {
   claim laws.have_only_drifted(old @plates, @plates)
-  claim identical(@plates, (old @plates).map(plate => laws.after_floating(plate, @swell)))
-  claim every contact in result { 0 <= contact.first < contact.second < @plates.size }
+  claim identical(@plates, laws.all_floated(old @plates, @swell))
+  claim laws.follows_the_hold(old @swell, @swell, is_raised)
 
   @swell.advance(is_raised, tick_seconds)
   for edit plate in @plates {
