@@ -120,7 +120,7 @@ fn Sea.knock(edit self, contacts: [Contact], edit events: List<Event>) {
   claim laws.have_only_knocked(old @plates, @plates)
 
   for contact in contacts {
-    invariant laws.have_only_knocked(old @plates, @plates)
+    // A plate that has changed can't change again in this tick.
     invariant every at, plate in @plates {
       identical(plate, (old @plates)[at]) or plate.is_just_knocked()
     }
@@ -139,7 +139,7 @@ fn Sea.bend(edit self, edit events: List<Event>) {
 
   safe_span = @safe_span()
   for at in 0..@plates.size {
-    invariant @plates.size >= old @plates.size
+    // The plates before `at` have had their turn, and every half at the end came from one of them.
     invariant every later in at..old @plates.size {
       identical(@plates[later], (old @plates)[later])
     }

@@ -63,6 +63,7 @@ fn smallest_free(seal: Seal, rafts: [Raft], taken: [Int?]) -> Int? {
 
   var best: Int? = none
   for at, raft in rafts {
+    // It's the right choice among the rafts that have been looked at.
     invariant is_best_choice(seal, rafts[..at], taken, best)
 
     if taken.has(at) or not raft.can_bear(seal) { continue }
