@@ -64,6 +64,11 @@ fn Auditor.tick(edit self, edit game: Game, is_raised: Bool) {
   events = game.tick(is_raised)
   if is_in_play { expect_lawful(before, game.sea, events) }
 
+  // The largest seal needs a plate that has come from a join.
+  if game.party.seals.has(:bearded) {
+    expect game.sea.plates.all(plate => plate.kilos() < 360 or not plate.cores.is_empty())
+  }
+
   // No pile lasts, and none has a seal's place both above and below.
   var ticks_covered = Map<Int, Int>()
   for (top, under) in piles_in(game) {
