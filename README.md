@@ -20,25 +20,39 @@ marks each one that a seal would choose now. A snowflake warns of a join, and a 
 
 The seals arrive when the clock runs out, or you can call them in once they all have a place. There
 are eight levels. Each has a star for seating everyone, and two more on top of that: one if every
-place is 90% round, and one for 20 seconds to spare. The browser keeps your best. `?` lists the keys.
+place is 90% round, and one if the clock still shows 20 seconds or more. The browser keeps your
+best. `?` lists the keys.
 
 ## The rules that it keeps
 
 | Rule | Proved | Only tested |
 |-|-|-|
-| Plates lose corners only where they collide. | A knock changes a plate only if it touches another, and the two aren't moving together at that spot. It keeps every corner that's farther from that spot than 0.8 of the plate's mean radius. Nothing is knocked in a calm. Drifting and growing keep the number of corners, and a snap leaves each corner on one of the halves. | That drifting and growing keep the shape, that a join keeps all the ice of both plates, and that a whole tick loses no corner in another way. |
-| Plates join only where they touch. | Two plates join only if a corner of one lies on the other. Nothing joins or grows in a swell. | The geometry of "lies on", against a plain measurement, and that plates which touch do join. |
-| Waves snap plates that span too much of a crest. | A plate snaps only on a crest, and only if it's wider than the limit that it's given. | Where the crests are, the limit for each height of swell, and that a wide plate does snap. |
-| Each seal chooses the smallest free plate that can bear it, heaviest first. | All of it, given each plate's kilos and whether it's a pancake. A seal is left swimming only if every plate that could bear it went to a seal that's at least as heavy. | Measuring a plate's size and roundness, and that no other sharing would seat more seals. |
-| No plate is counted for two seals. | All of it. | |
+| Plates change in no way but those below. | In a swell, a tick lets each plate drift, take one knock from another plate, and snap in two. In a calm, it lets them drift and grow, adds one rimless plate at most, and joins one pair at most. No plate changes, comes or goes in any other way. The swell goes by the hold that the tick is given. | That drifting and growing keep a plate's shape, how fast it grows, and that a new plate is tiny and starts in open water. |
+| Plates lose corners only where they collide. | A knock changes a plate only if it touches another, and the two aren't moving together at that spot. It keeps every corner that's farther from that spot than 0.8 of the plate's mean radius. Drifting and growing keep the number of corners, and a snap leaves each corner on one of the halves. | That a collision does chip a plate, that a chip adds no ice, and that a join keeps all the ice of both plates. |
+| Plates join only where they touch. | Two plates join only if a corner of one lies on the other. The new plate replaces those two, and no other. | The geometry of "lies on", and that plates which touch do join. |
+| Waves snap plates that span too much of a crest. | A plate snaps only in a swell, on a crest, and if it's wider than the sea's limit. Both halves stay in the sea. | Measuring the span, where the crests are, the limit for each height of swell, that a wide plate does snap, and where it cracks. |
+| Knocks raise rims. | A knock adds a twenty-fifth of a full rim, and nothing else changes a plate's rim. A join starts with half the mean of its two rims, and a half with a third of the whole's, so neither starts as a pancake. | The tenth of a second between knocks. |
+| Ice stops growing at its level's limit. | No plate grows and none is started while the ice is at the limit or over it. | That it grows until then, and that only joins take it more than 4 kg past. |
+| The ice keeps its shape before a level begins and after the seals arrive. | Plates only turn and slide then. Once the seals are here, their places and the stars never change. | That turning and sliding keep a shape. |
+| Each seal chooses the smallest free plate that can bear it, heaviest first. | All of it, given each plate's kilos and roundness. A seal is left swimming only if every plate that could bear it went to a seal that's at least as heavy. | Measuring a plate's size and roundness, and that no other sharing would seat more seals. |
+| No plate is counted for two seals. | No two seals get the same plate, and the sea never lists a plate twice. | That no seal's plate lies over the center of another seal's. |
+| Stars are earned as "How to play" says. | There are stars just when every seal has a place. The second comes just when all those places are 90% round, and the third just when the clock shows 20 or more. | Measuring roundness, and that the page shows and saves those stars. |
 
-It's also proved that a level earns stars just when every seal has a place, that the party can't be
-called in before then, and that recording a result never lowers a level's best.
+It's also proved that the clock loses one tick for each tick of play, that the seals arrive when it
+runs out, that they can be called in just when they all have a place, and that recording a result
+never lowers a level's best. That a plate is made with a rim from 0 to 1 is checked on every call.
 
-Nothing that's drawn is proved. Page tests play levels in Chromium, and compare the panel and the
-canvas's pixels with the same game worked out apart from the page. Model players show that every
-level can be won with three stars, and that only the first can be won by holding throughout. The
-sound runs in those tests, but nobody has listened to it.
+The proofs about a tick say what it may do, and a tick in which plates only drifted would meet them.
+They take floats as they are, and know no geometry. So the tests have an audit, which accounts for
+every plate, corner and event of a tick with its own plain measurements. It runs on every tick of
+all eight levels, in a calm, in a swell and in three random rhythms, and on small generated seas.
+Model players show that every level can be won with three stars, and that only the first can be won
+by holding throughout.
+
+Nothing on the page is proved: not its keys, its storage or what it draws. Page tests play levels in
+Chromium, and compare the panel and the canvas's pixels with the same game worked out apart from the
+page. They do that for the first level's pups, and for a party of five weights in which some are
+left swimming. The sound runs in those tests, but nobody has listened to it.
 
 ## Where the brief was silent
 
@@ -48,13 +62,21 @@ sound runs in those tests, but nobody has listened to it.
 - **A join freezes the water between two plates,** so the corners that faced each other end up
   inside the new plate. Only a collision takes ice away.
 - **A plate's span is its greatest width,** whichever way it's turned, and it snaps across that.
-- **Each level's ice stops growing at a limit,** so the largest seals need joins.
+- **A join may cover a third plate,** as about one in thirty does. That plate stays whole and
+  separate, until it's pushed out or freezes on. In the audited games, no plate's center stays
+  covered for more than two seconds.
+- **Each level's ice stops growing at a limit, but goes on joining.** The water that joins freeze
+  isn't limited, so a calm throughout Old Whiskers ends with over 4,000 kg against a limit of 2,800.
+  In the audited games, growth alone never makes a plate for a bearded seal.
+- **"20 seconds to spare" goes by the clock,** which rounds up. So 19.03 seconds is enough, and
+  nobody who sees 20 is refused the star.
 - **The ice keeps its shape before a level begins and after the seals arrive.**
 
 ## The code
 
 - site/src/rules/ has no vars or views. `seating` gives out the places, `plate` has every way that
-  a plate can change, `sea` runs a tick, and `game` adds the clock and the stars.
+  a plate can change, `sea` runs a tick, and `game` adds the clock and the stars. `laws` says what
+  a tick is proved to keep to, and audit.tests checks one from outside.
 - site/src/drawing/ paints the canvas.
 - site/src/play.stet has the page's state, and the files beside it have its views and its sound.
 
