@@ -98,6 +98,13 @@ test "a plate that a join covers stays whole, and is out in two seconds, whateve
   expect water_between(sea.plates[0].outline, freed.center) > freed.mean_radius() - 2.0
 }
 
+test "plates that lie across each other are pushed apart" {
+  bars = [rectangle(-50.0, -10.0, 100.0, 20.0), rectangle(10.0, -50.0, 20.0, 100.0)]
+  var sea = Sea(Weather { cold: 0.0 }, bars, 1)
+  _ = sea.run(false, 2)
+  expect water_between(sea.plates[0].outline, sea.plates[1].outline.center) > 8.0
+}
+
 test "a plate on its own keeps every corner in the highest swell" {
   var sea = Sea(Weather { cold: 0.0 }, [rectangle(-30.0, -30.0, 60.0, 60.0)], 1)
   expect not sea.run(true, 20).any(event => event is :knock(_))

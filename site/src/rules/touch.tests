@@ -16,6 +16,12 @@ test "the thinnest strip of water keeps outlines apart" {
   expect touch(wall, rectangle(100.01, 30.0, 40.0, 40.0)) is none
 }
 
+test "outlines that lie across each other touch, though no corner of one is on the other" {
+  (bar, crossbar) = (rectangle(0.0, 40.0, 100.0, 20.0), rectangle(70.0, 0.0, 20.0, 100.0))
+  expect touch(bar, crossbar)
+    == Touch { point: point(80.0, 50.0), normal: point(1.0, 0.0), depth: 30.0 }
+}
+
 test "it agrees with measuring the water from every corner to every edge" (one: Int, other: Int) {
   (first, second) = (some_outline(one), some_outline(other))
   gaps = first.corners.map(corner => water_between(second, corner))
