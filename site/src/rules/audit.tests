@@ -6,7 +6,7 @@ import ./outline { Outline }
 import ./plate { Plate }
 import ./point { Point, distance, point }
 import ./reshaping
-import ./samples { is_convex, is_on, water_between, width_of }
+import ./samples { do_overlap, is_convex, is_on, water_between, width_of }
 import ./sea { Event, Sea }
 
 const tick = 1.0 / 30.0
@@ -183,7 +183,13 @@ fn expect_calm(changes: Changes, before: Sea, after: Sea, events: [Event]) {
     expect changes.floated.all(plate => water_between(plate.outline, seed.outline.center) >= 14.0)
   }
 
-  // Plates only go on freezing together while they touch.
+  // Plates are freezing together just while they touch.
+  for at, second in changes.floated {
+    for first in changes.floated[..at] {
+      if do_overlap(first.outline, second.outline) { expect after.bonds.has((first.id, second.id)) }
+    }
+  }
+
   for ids, bond in after.bonds {
     expect changes.floated.count(
       plate => [ids.0, ids.1].has(plate.id) and is_on(plate.outline, bond.spot)

@@ -19,6 +19,14 @@ pub fn some_outline(seed: Int) -> Outline {
   shapes.polygon(edit rng, center, area, corner_count, stretch)
 }
 
+// A long, thin one, which can lie right across another.
+pub fn some_sliver(seed: Int) -> Outline {
+  var rng = random.new(seed)
+  center = point(90.0 * rng.float(), 90.0 * rng.float())
+  corner_count = 3 + rng.below(4)
+  shapes.polygon(edit rng, center, 1500.0, corner_count, stretch: 12.0)
+}
+
 pub fn is_convex(outline: Outline) -> Bool {
   for at, corner in outline.corners {
     edge = outline.corner_after(at) - corner
@@ -44,6 +52,20 @@ pub fn water_between(outline: Outline, spot: Point) -> F64 {
 // The first test only saves time.
 pub fn is_on(outline: Outline, spot: Point) -> Bool {
   distance(outline.center, spot) <= outline.radius + 1.0 and water_between(outline, spot) < 1e-6
+}
+
+// Two convex outlines overlap unless one lies wholly beyond an edge of the other. The first test
+// only saves time.
+pub fn do_overlap(first: Outline, second: Outline) -> Bool {
+  distance(first.center, second.center) <= first.radius + second.radius + 1.0
+    and not is_beyond_an_edge(first, second)
+    and not is_beyond_an_edge(second, first)
+}
+
+fn is_beyond_an_edge(guest: Outline, host: Outline) -> Bool {
+  any at, start in host.corners {
+    guest.corners.all(corner => (host.corner_after(at) - start).cross(corner - start) < 1e-6)
+  }
 }
 
 pub fn width_of(outline: Outline) -> F64 {

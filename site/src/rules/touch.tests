@@ -1,5 +1,5 @@
 import ./point { point }
-import ./samples { rectangle, some_outline, water_between }
+import ./samples { do_overlap, rectangle, some_outline, some_sliver, water_between }
 
 test "a corner that pokes into an edge touches there, whichever outline comes first" {
   wall = rectangle(0.0, 0.0, 100.0, 100.0)
@@ -22,13 +22,13 @@ test "outlines that lie across each other touch, though no corner of one is on t
     == Touch { point: point(80.0, 50.0), normal: point(1.0, 0.0), depth: 30.0 }
 }
 
-test "it agrees with measuring the water from every corner to every edge" (one: Int, other: Int) {
-  (first, second) = (some_outline(one), some_outline(other))
-  gaps = first.corners.map(corner => water_between(second, corner))
-    + second.corners.map(corner => water_between(first, corner))
-  expect (touch(first, second) is not none) == gaps.has(0.0)
-  if touch(first, second) is some(found) {
-    expect water_between(first, found.point) + water_between(second, found.point) <= 1e-9
+test "outlines touch just when they overlap, at a spot that's on both" (one: Int, other: Int) {
+  for first in [some_outline(one), some_sliver(one)] {
+    for second in [some_outline(other), some_sliver(other)] {
+      expect (touch(first, second) is not none) == do_overlap(first, second)
+      found = touch(first, second) else continue
+      expect water_between(first, found.point) + water_between(second, found.point) <= 1e-9
+    }
   }
 }
 
