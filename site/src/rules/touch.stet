@@ -11,7 +11,11 @@ pub fn touch(first: Outline, second: Outline) -> Touch? {
   reach = first.radius + second.radius
   if (second.center - first.center).length_squared() > reach * reach { return none }
 
-  (spot, _) = try deeper(deepest_corner(second, first), deepest_corner(first, second))
+  spot = match deeper(deepest_corner(second, first), deepest_corner(first, second)) {
+    some((corner, _)) => corner
+    none => try middle_of_crossing(first, second)
+  }
+
   (out_of_first, out_of_second) = (way_out(first, second), way_out(second, first))
   if out_of_first.depth <= out_of_second.depth {
     Touch { point: spot, normal: out_of_first.direction, depth: out_of_first.depth }
@@ -20,10 +24,10 @@ pub fn touch(first: Outline, second: Outline) -> Touch? {
   }
 }
 
-// The spot is a corner of one outline, and lies on the other.
+// The spot lies on both outlines.
 pub spec fn meet_at(first: Outline, second: Outline, spot: Point) -> Bool {
-  (has_corner(first, spot) and covers(second, spot))
-    or (has_corner(second, spot) and covers(first, spot))
+  (has_corner(first, spot) or covers(first, spot))
+    and (has_corner(second, spot) or covers(second, spot))
 }
 
 pub spec fn has_corner(outline: Outline, spot: Point) -> Bool {
@@ -52,6 +56,33 @@ fn deepest_corner(guest: Outline, host: Outline) -> Sunk? {
   }
 
   deepest
+}
+
+// Outlines can lie across each other with no corner of one on the other. They then touch in the
+// middle of the spots where their edges cross.
+fn middle_of_crossing(first: Outline, second: Outline) -> Point? {
+  claim if result is some(spot) { covers(first, spot) and covers(second, spot) }
+
+  var total = origin, count = 0.0
+  for at, from in first.corners {
+    edge = first.corner_after(at) - from
+    for other_at, other_from in second.corners {
+      other_edge = second.corner_after(other_at) - other_from
+      (offset, slant) = (other_from - from, edge.cross(other_edge))
+      (along, other_along) = (offset.cross(other_edge) / slant, offset.cross(edge) / slant)
+      if 0.0 <= along <= 1.0 and 0.0 <= other_along <= 1.0 {
+        total += from + edge * along
+        count += 1.0
+      }
+    }
+  }
+
+  if count == 0.0 { return none }
+
+  // Where edges only graze, rounding can put the middle in the water.
+  middle = total / count
+  if depth_in(first, middle) is none or depth_in(second, middle) is none { return none }
+  middle
 }
 
 // Returns none if the spot isn't on the outline.
