@@ -99,6 +99,19 @@ test "Space that's still held when the seals arrive doesn't skip the result" {
   expect tab.is_visible("Every seal is resting")
 }
 
+test "Space that goes down just after the seals arrive doesn't skip the result" {
+  tab = first_level()
+  tab.key_down("space")
+  expect becomes_true(20s, () => tab.is_enabled("Call them in"))
+  tab.key_up("space")
+  tab.press("c")
+  tab.key_down("space")
+  wait(3s)
+  tab.key_repeat("space")
+  tab.key_up("space")
+  expect tab.is_visible("Every seal is resting")
+}
+
 test "the largest party fits a phone, held either way" {
   (width, height) = each((360, 640), (740, 360))
   tab = visit(width, height)

@@ -1,5 +1,5 @@
 import test_tabs { css, role, wait }
-import ./visits { first_level, is_raised, seconds_left, visit, win }
+import ./visits { begin_level, first_level, is_raised, seconds_left, visit, win }
 
 with test_tabs
 
@@ -25,6 +25,15 @@ test "a key whose release is never heard doesn't hold the swell after a pause" {
   tab.click("Pause")
   tab.click("Resume")
   expect not is_raised(tab)
+}
+
+test "Space that's still held when Levels opens doesn't throw the game away" {
+  tab = begin_level(3)
+  tab.key_down("space")
+  tab.click("Levels")
+  tab.key_repeat("space")
+  tab.key_up("space")
+  expect tab.texts(css("h1")) == ["The Great Sheet"] and tab.count(role(:dialog)) == 1
 }
 
 test "leaving the window pauses the game" {
