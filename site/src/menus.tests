@@ -36,6 +36,34 @@ test "Space that's still held when Levels opens doesn't throw the game away" {
   expect tab.texts(css("h1")) == ["The Great Sheet"] and tab.count(role(:dialog)) == 1
 }
 
+test "a held key presses nothing, whichever tool has been clicked since it went down" {
+  set_time_limit(120s)
+
+  key = each("space", "enter")
+  tab = begin_level(3)
+  for place in 1..=tab.count(css("nav > button")) {
+    tab.key_down(key)
+    tab.click(css("nav > button:nth-of-type({place})"))
+    before = (tab.texts(css("h1, h2, button")), tab.stored(:local, "muted"))
+    tab.key_repeat(key)
+    tab.key_up(key)
+    expect (tab.texts(css("h1, h2, button")), tab.stored(:local, "muted")) == before
+
+    tab.press("escape")
+    tab.click("Start over")
+    tab.click("Begin")
+  }
+}
+
+test "a long press of Space still presses the button that it began on" {
+  tab = first_level()
+  tab.press("p")
+  tab.key_down("space")
+  tab.key_repeat("space")
+  tab.key_up("space")
+  expect tab.count(role(:dialog)) == 0 and not is_raised(tab)
+}
+
 test "leaving the window pauses the game" {
   tab = first_level()
   tab.key_down("space")
