@@ -26,12 +26,13 @@ view Page() {
   </main>
 }
 
-// While Space holds the swell, it mustn't also press whichever button has the focus.
+// While Space holds the swell, it mustn't also press whichever button has the focus. Nor may its
+// repeats, since that button may have appeared after Space went down.
 fn press_key(event: KeyEvent) {
   if event.key != " " { return menus.press_key(event) }
   if event.target_is_self and not event.repeat { play.begin() }
   play.press(:key(" "))
-  if play.is_held_by(:key(" ")) { event.prevent_default() }
+  if event.repeat or play.is_held_by(:key(" ")) { event.prevent_default() }
 }
 
 fn release_key(event: KeyEvent) {

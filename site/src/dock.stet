@@ -22,7 +22,12 @@ view Briefing() {
     <p>{words.briefing(play.game.level)}</p>
 
     // A button only clicks when Space comes up, but someone who holds it expects a swell at once.
-    <button class="primary" autofocus on.click={play.begin()} on.keydown.space={play.begin()}>
+    <button
+      class="primary"
+      autofocus
+      on.click={play.begin()}
+      on.keydown.space={if not event.repeat { play.begin() }}
+    >
       "Begin"
     </button>
   </section>

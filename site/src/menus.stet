@@ -78,16 +78,27 @@ pub view Dialogs() {
   }
 }
 
-view Pause() {
-  <dialog.Dialog class="pause" aria-label="Paused" on.close={play.resume()}>
-    <h2>"Paused"</h2>
-    <p>"The seals will wait."</p>
-    <button class="primary" autofocus on.click={play.resume()}>"Resume"</button>
+// Space may still be down from holding the swell, and its repeats mustn't press a button in here.
+view Menu(children: view(), ...dialog) {
+  <dialog.Dialog
+    on.close={play.resume()}
+    on.keydown={if event.key == " " and event.repeat { event.prevent_default() }}
+    ...
+  >
+    children()
   </dialog.Dialog>
 }
 
+view Pause() {
+  <Menu class="pause" aria-label="Paused">
+    <h2>"Paused"</h2>
+    <p>"The seals will wait."</p>
+    <button class="primary" autofocus on.click={play.resume()}>"Resume"</button>
+  </Menu>
+}
+
 view Levels() {
-  <dialog.Dialog aria-label="Choose a level" on.close={play.resume()}>
+  <Menu aria-label="Choose a level">
     <h2>"Choose a level"</h2>
     <ol class="levels">
       for level in Level.all {
@@ -100,11 +111,11 @@ view Levels() {
       }
     </ol>
     <footer><button on.click={play.resume()}>"Close"</button></footer>
-  </dialog.Dialog>
+  </Menu>
 }
 
 view Help() {
-  <dialog.Dialog aria-label="How to play" on.close={play.resume()}>
+  <Menu aria-label="How to play">
     <h2 tabindex="-1" autofocus>"How to play"</h2>
     <ul class="help">
       <li>
@@ -131,5 +142,5 @@ view Help() {
     </ul>
     <shortcuts.Sheet class="wide-only" commands={commands}/>
     <footer><button class="primary" on.click={play.resume()}>"Close"</button></footer>
-  </dialog.Dialog>
+  </Menu>
 }
