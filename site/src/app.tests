@@ -113,7 +113,7 @@ test "Space that goes down just after the seals arrive doesn't skip the result" 
 }
 
 test "the largest party fits a phone, held either way" {
-  (width, height) = each((360, 640), (740, 360))
+  (width, height) = each((360, 640), (740, 360), (640, 360))
   tab = visit(width, height)
   tab.click("Levels")
   tab.click(css(".levels li:last-child button"))
