@@ -1,5 +1,5 @@
-import test_tabs { becomes_true, css, role, wait }
-import ./visits { first_level, is_raised, seconds_left, swell_button, visit }
+import test_tabs { BrowserTab, becomes_true, css, role, wait }
+import ./visits { first_level, is_raised, open_level, seconds_left, swell_button, visit, win }
 
 with test_tabs
 
@@ -131,6 +131,42 @@ test "the largest party fits a phone, held either way" {
   }
 
   expect tab.bounding_box(css("#pool")).height > 250.0
+}
+
+// Tries windows from the smallest phone's up, on both sides of each size where the styles change.
+fn expect_controls_fit(tab: BrowserTab) {
+  for width in [320, 360, 568, 667, 760, 761, 900] {
+    for height in [320, 375, 480, 481, 568, 601, 1000] {
+      if max(width, height) < 568 { continue }
+      tab.resize(width, height)
+      (panel, toolbar) = (tab.bounding_box(css("aside")), tab.bounding_box(css("nav")))
+      for box in tab.bounding_boxes(css("footer :is(section, p, h2, button)")) {
+        expect box.x >= 0.0 and box.x + box.width <= F64(width)
+        expect box.y >= 0.0 and box.y + box.height <= F64(height)
+        expect not box.overlaps(panel) and not box.overlaps(toolbar)
+      }
+    }
+  }
+}
+
+test "at every stage and in any window, the controls are on the screen and cover no others" {
+  set_time_limit(240s)
+
+  tab = visit()
+  match each("briefing", "play", "verdict") {
+    "briefing" => open_level(tab, 4)
+    "play" => {
+      open_level(tab, 4)
+      tab.click("Begin")
+    }
+    else => {
+      open_level(tab, 1)
+      tab.click("Begin")
+      win(tab)
+    }
+  }
+
+  expect_controls_fit(tab)
 }
 
 test "holding Space or the sea at the briefing begins the level and raises the swell" {

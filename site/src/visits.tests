@@ -35,10 +35,14 @@ pub fn win(tab: BrowserTab) {
   wait(3s)
 }
 
-pub fn begin_level(number: Int) -> BrowserTab {
-  tab = visit()
+pub fn open_level(tab: BrowserTab, number: Int) {
   tab.click("Levels")
   tab.click(css(".levels li:nth-child({number}) button"))
+}
+
+pub fn begin_level(number: Int) -> BrowserTab {
+  tab = visit()
+  open_level(tab, number)
   tab.click("Begin")
   tab
 }
