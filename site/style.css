@@ -33,6 +33,11 @@ main.title { grid-template-columns: min(31rem, 46vw) minmax(0, 1fr); }
 canvas { position: absolute; inset: 0; z-index: -1; width: 100%; height: 100%; touch-action: none; }
 #pool { grid-area: pool; margin-top: 0.6rem; pointer-events: none; }
 
+/* In a low window, the toolbar runs down the right edge. */
+@media (max-height: 480px) {
+  #pool { margin-right: 3.4rem; }
+}
+
 dialog { width: min(36rem, 100vw - 2rem); color: #f2fafd; background: #082233; border: var(--edge); border-radius: 1.1rem; }
 
 button { min-height: 2.6rem; padding-inline: 1.2rem; font-weight: 600; border-radius: 2rem; }

@@ -2,6 +2,7 @@
 footer {
   grid-area: dock;
   display: grid;
+  grid-template-columns: minmax(0, 1fr);
   gap: 0.5rem;
   place-content: end center;
   justify-items: center;
@@ -27,10 +28,11 @@ footer > * { pointer-events: auto; }
 .notice p { margin: 0; font: 1.08rem/1.35 var(--serif); }
 .notice h2 { margin: 0 0 0.2rem; font: 1.35rem/1.2 var(--serif); letter-spacing: 0; }
 .notice button { flex: none; }
+.notice:has(.buttons) { flex-wrap: wrap; }
 @keyframes rise { from { opacity: 0; } }
 
 .hint { margin: 0; padding: 0.25rem 0.9rem; text-align: center; background: var(--glass); border-radius: 1rem; pointer-events: none; }
-.buttons { display: flex; gap: 0.6rem; justify-content: center; }
+.buttons { display: flex; gap: 0.6rem; justify-content: center; max-width: 100%; }
 
 .swell {
   position: relative;
@@ -38,7 +40,8 @@ footer > * { pointer-events: auto; }
   display: grid;
   gap: 0;
   flex: 0 1 auto;
-  width: min(20rem, 100vw - 10.5rem);
+  width: 20rem;
+  min-width: 0;
   height: 3.7rem;
   padding: 0;
   align-content: center;
@@ -54,7 +57,7 @@ footer > * { pointer-events: auto; }
 .swell small { color: #d3f1f7; font-size: 0.74rem; font-weight: 400; }
 .tide { position: absolute; inset: 0 auto 0 0; z-index: -1; background: linear-gradient(90deg, #126a8f, #1686ad); }
 
-.call { height: 3.7rem; color: #2b1c00; background: var(--gold); border-color: var(--gold); }
+.call { flex: none; height: 3.7rem; color: #2b1c00; background: var(--gold); border-color: var(--gold); }
 .call:disabled { color: var(--dim); background: var(--glass); border: var(--edge); opacity: 1; }
 
 .stars { display: inline-flex; gap: 0.15em; color: #ffffff55; font-size: 1.15em; }
@@ -62,12 +65,15 @@ footer > * { pointer-events: auto; }
 .won { color: var(--gold); }
 .won :global(svg) { fill: currentColor; }
 
+@media (max-width: 760px) {
+  .call { padding: 0 0.8rem; }
+  .call :global(svg) { display: none; }
+}
+
 @media (max-width: 760px) and (orientation: portrait) {
   footer { height: 9.2rem; }
   .notice { flex-direction: column; text-align: center; }
   .notice p { font-size: 1rem; }
-  .call { padding: 0 0.8rem; }
-  .call :global(svg) { display: none; }
 }
 
 @media (max-height: 480px) {

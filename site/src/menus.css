@@ -20,4 +20,5 @@ h2:focus { outline: none; }
 
 @media (max-height: 480px) {
   nav { top: 0.5rem; right: 0.5rem; flex-direction: column; }
+  nav button { height: min(2.6rem, 10.5vh); min-height: 0; }
 }
