@@ -199,3 +199,16 @@ test "the hint follows the ice" {
   tab.key_down("space")
   expect becomes_true(4s, () => tab.has_text(css(".hint"), "is cracking"))
 }
+
+test "the hint stops saying that everyone has a place as soon as one is lost" {
+  set_time_limit(120s)
+
+  tab = first_level()
+  tab.key_down("space")
+  expect becomes_true(20s, () => tab.has_text(css(".hint"), "Everyone has a place"))
+
+  // In a calm, the pancakes freeze together.
+  tab.key_up("space")
+  expect becomes_true(30s, () => tab.is_disabled("Call them in"))
+  expect not tab.has_text(css(".hint"), "Everyone has a place")
+}
