@@ -200,15 +200,22 @@ test "the hint follows the ice" {
   expect becomes_true(4s, () => tab.has_text(css(".hint"), "is cracking"))
 }
 
-test "the hint stops saying that everyone has a place as soon as one is lost" {
-  set_time_limit(120s)
+fn is_promising(tab: BrowserTab) -> Bool { tab.has_text(css(".hint"), "Everyone has a place") }
+
+test "the hint never says that everyone has a place unless they can be called in" {
+  set_time_limit(180s)
 
   tab = first_level()
-  tab.key_down("space")
-  expect becomes_true(20s, () => tab.has_text(css(".hint"), "Everyone has a place"))
+  always(
+    () => not is_promising(tab) or tab.is_enabled("Call them in"),
+    () => {
+      tab.key_down("space")
+      expect becomes_true(20s, () => is_promising(tab))
+      wait(each(0s, 1.25s))
 
-  // In a calm, the pancakes freeze together.
-  tab.key_up("space")
-  expect becomes_true(30s, () => tab.is_disabled("Call them in"))
-  expect not tab.has_text(css(".hint"), "Everyone has a place")
+      // In a calm, the pancakes freeze together.
+      tab.key_up("space")
+      expect becomes_true(30s, () => tab.is_disabled("Call them in"))
+    },
+  )
 }
