@@ -34,20 +34,24 @@ view Briefing() {
 }
 
 view Helm() {
+  live can_call = play.game.has_room_for_all()
   var hint = words.hint(advice(play.game))
 
-  // Advice can change at every tick, which would be too fast to read.
+  // Advice can change at every tick, which would be too fast to read. But it has to keep up with
+  // the button that calls the seals in.
   task renew_hint {
+    restart on @can_call
+
     loop {
-      await sleep(400ms)
       @hint = words.hint(advice(play.game))
+      await sleep(400ms)
     }
   }
 
   <p class="hint" role="status">{@hint}</p>
   <div class="buttons">
     <SwellButton/>
-    <button class="call" disabled={not play.game.has_room_for_all()} on.click={play.call_in()}>
+    <button class="call" disabled={not @can_call} on.click={play.call_in()}>
       <Icon name={icons.megaphone}/>"Call them in"
     </button>
   </div>

@@ -7,7 +7,7 @@ import ./seating { Raft, seat }
 pub type Advice = call_in | ease_off | round_off | snap | grow(seal: Seal)
 
 pub fn advice(game: Game) -> Advice {
-  // The page never says that everyone has a place unless it's so.
+  // It never says that everyone has a place unless it's so.
   claim if result == :call_in { game.has_room_for_all() }
 
   hopes = seat(game.party, game.sea.plates.map(once_rounded))
