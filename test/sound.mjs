@@ -1,0 +1,102 @@
+#!/usr/bin/env node
+// Listens to the built site, which a page test can't do. It plays the first level in Chromium on a
+// clock of its own, records the sound offline, and measures how loud that is.
+import { spawn } from "node:child_process";
+import { existsSync, mkdtempSync, readFileSync, rmSync } from "node:fs";
+import { createServer } from "node:http";
+import { tmpdir } from "node:os";
+import { join } from "node:path";
+
+// This runs in the page, ahead of the game's own script.
+function listen() {
+  const rate = 22_050;
+  let seconds = 0, frames = [], recording;
+  window.requestAnimationFrame = (draw) => frames.push(draw);
+  window.AudioContext = class extends OfflineAudioContext {
+    constructor() { recording = super(1, 60 * rate, rate); }
+    get currentTime() { return seconds; }
+  };
+
+  const settle = () => new Promise((done) => setTimeout(done));
+  const button = (name) =>
+    [...document.querySelectorAll("button")].find((it) => (it.ariaLabel ?? it.textContent) == name);
+
+  async function wait(time) {
+    for (const end = seconds + time; seconds < end; await settle()) {
+      seconds += 0.25;
+      for (const draw of frames.splice(0)) draw(1000 * seconds);
+    }
+  }
+
+  async function click(name) {
+    button(name).click();
+    await settle();
+  }
+
+  // Each entry is a stretch of the recording, and whether there should be sound in it.
+  const stretches = [];
+  async function expect(what, isHeard, time) {
+    stretches.push({ what, isHeard, from: seconds + 0.2, to: seconds + time });
+    await wait(time);
+  }
+
+  async function play() {
+    await click("Play");
+    await click("Begin");
+    document.activeElement.dispatchEvent(new KeyboardEvent("keydown", { key: " ", bubbles: true }));
+    while (button("Call them in").disabled) await wait(0.25);
+    await click("Call them in");
+    await expect("the arrival", true, 1);
+    await click("Mute");
+    await expect("the arrival, once muted", false, 3);
+
+    const samples = (await recording.startRendering()).getChannelData(0);
+    return stretches.map((stretch) => {
+      const part = samples.subarray(stretch.from * rate, stretch.to * rate);
+      return { ...stretch, peak: part.reduce((most, it) => Math.max(most, Math.abs(it)), 0) };
+    });
+  }
+
+  addEventListener("load", async () => {
+    while (!button("Play")) await settle();
+    const report = await play().catch((error) => ({ error: error.stack }));
+    await fetch("/report", { method: "POST", body: JSON.stringify(report) });
+  });
+}
+
+const { promise: heard, resolve, reject } = Promise.withResolvers();
+const server = createServer(async (request, response) => {
+  const file = join(process.env.SITE, request.url == "/" ? "index.html" : request.url);
+  response.setHeader("content-type", request.url == "/" ? "text/html" : "text/javascript");
+  if (request.url == "/report") resolve(JSON.parse(Buffer.concat(await request.toArray())));
+  if (request.url == "/listen.js") return response.end(`(${listen})()`);
+  if (!existsSync(file)) return response.writeHead(404).end();
+  response.end(readFileSync(file, "utf8").replace("</title>", `$&<script src="/listen.js"></script>`));
+}).listen(process.env.PORT, "127.0.0.1");
+
+const profile = mkdtempSync(join(tmpdir(), "sound-"));
+const browser = spawn(process.env.CHROME_PATH ?? process.env.CHROME ?? "chromium", [
+  "--headless",
+  "--window-size=500,400",
+  `--user-data-dir=${profile}`,
+  // Chromium's sandbox won't start for root.
+  ...(process.getuid?.() === 0 ? ["--no-sandbox"] : []),
+  `http://127.0.0.1:${process.env.PORT}/`,
+], { stdio: "ignore" }).on("error", reject);
+const closed = new Promise((done) => browser.on("close", done));
+setTimeout(() => reject(new Error("the page never reported")), 120_000).unref();
+
+try {
+  const report = await heard;
+  if (report.error) throw new Error(report.error);
+  for (const { what, isHeard, peak } of report) {
+    const isRight = isHeard ? 0.005 < peak && peak < 1 : peak < 0.0001;
+    console.log(`${isRight ? "ok" : "FAILED"}: ${what} peaks at ${peak.toFixed(4)}`);
+    if (!isRight) process.exitCode = 1;
+  }
+} finally {
+  browser.kill();
+  await closed;
+  server.close();
+  rmSync(profile, { recursive: true, force: true, maxRetries: 5 });
+}
