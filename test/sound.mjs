@@ -40,15 +40,31 @@ function listen() {
     await wait(time);
   }
 
+  async function expectMuteToWork(what) {
+    await expect(what, true, 1);
+    await click("Mute");
+    await expect(`${what}, muted`, false, 2);
+    await click("Unmute");
+  }
+
   async function play() {
+    await click("Mute");
     await click("Play");
     await click("Begin");
+    await expect("a game that begins muted", false, 1);
+    await click("Unmute");
+
     document.activeElement.dispatchEvent(new KeyboardEvent("keydown", { key: " ", bubbles: true }));
+    await wait(3);
+    await expectMuteToWork("a swell");
     while (button("Call them in").disabled) await wait(0.25);
     await click("Call them in");
-    await expect("the arrival", true, 1);
-    await click("Mute");
-    await expect("the arrival, once muted", false, 3);
+    await expectMuteToWork("the arrival");
+
+    await click("Start over");
+    await click("Begin");
+    await wait(6);
+    await expectMuteToWork("a calm");
 
     const samples = (await recording.startRendering()).getChannelData(0);
     return stretches.map((stretch) => {
