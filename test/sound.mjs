@@ -98,7 +98,10 @@ const browser = spawn(process.env.CHROME_PATH ?? process.env.CHROME ?? "chromium
   // Chromium's sandbox won't start for root.
   ...(process.getuid?.() === 0 ? ["--no-sandbox"] : []),
   `http://127.0.0.1:${process.env.PORT}/`,
-], { stdio: "ignore" }).on("error", reject);
+], { stdio: ["ignore", "ignore", "pipe"] }).on("error", reject);
+
+// Chromium's helpers share the pipe, so it only closes once none is left to write to the profile.
+browser.stderr.resume();
 const closed = new Promise((done) => browser.on("close", done));
 setTimeout(() => reject(new Error("the page never reported")), 120_000).unref();
 
@@ -114,5 +117,5 @@ try {
   browser.kill();
   await closed;
   server.close();
-  rmSync(profile, { recursive: true, force: true, maxRetries: 5 });
+  rmSync(profile, { recursive: true, force: true });
 }

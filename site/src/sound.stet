@@ -4,27 +4,38 @@ import random
 import storage
 import ./rules/sea { Event }
 
-// `surf` sets the loudness of the noise that plays all the time.
-data Band { context: AudioContext, noise: AudioBuffer, surf: GainNode }
+// `surf` sets the loudness of the noise that plays all the time. Every sound leaves by `output`, so
+// muting that stops those that have begun or are yet to come.
+data Band { context: AudioContext, noise: AudioBuffer, surf: GainNode, output: GainNode }
 
 pub live is_muted = storage.slot("muted", false)
+live master_volume = if @is_muted.value { 0.0 } else { 1.0 }
 var band: Band? = none
 var last_knock = 0.0
 
 pub fn toggle() { @is_muted.set(not @is_muted.value) }
+
+task follow_mute {
+  restart on @master_volume
+
+  players = @band else return
+  players.output.gain.set_target_at_time(@master_volume, players.context.current_time, 0.01)
+}
 
 // A browser only allows sound after a click or a key press, so call this from one.
 pub fn wake() {
   if @band is not none or not window.supports("AudioContext") { return }
   context = AudioContext()
   (noise, surf) = (white_noise(context), GainNode(context, gain: 0.0))
+  output = GainNode(context, gain: @master_volume)
   source = AudioBufferSourceNode(context, buffer: noise, loop_value: true)
   muffler = BiquadFilterNode(context, type: :lowpass, frequency: 420.0)
   source.connect(muffler)
   muffler.connect(surf)
-  surf.connect(context.destination)
+  surf.connect(output)
+  output.connect(context.destination)
   source.start()
-  @band = Band { context, noise, surf }
+  @band = Band { context, noise, surf, output }
 }
 
 fn white_noise(context: AudioContext) -> AudioBuffer {
@@ -41,13 +52,12 @@ pub fn play_surf(loudness: F64) {
   players = @band else return
   (volume, now) = (players.surf.gain, players.context.current_time)
   volume.cancel_scheduled_values(now)
-  volume.set_target_at_time(if @is_muted.value { 0.0 } else { 0.3 * loudness }, now, 0.1)
+  volume.set_target_at_time(0.3 * loudness, now, 0.1)
   volume.set_target_at_time(0.0, now + 0.4, 0.1)
 }
 
 pub fn play(event: Event) {
   players = @band else return
-  if @is_muted.value { return }
   now = players.context.current_time
   match event {
     // A busy pack has dozens of knocks a second, and a few are enough.
@@ -68,7 +78,6 @@ pub fn play(event: Event) {
 // A rising run with one note for each seal that has a place.
 pub fn play_arrival(resting: Int) {
   players = @band else return
-  if @is_muted.value { return }
   for turn in 0..resting {
     players.chime(step: turn, volume: 0.09, delay: 1.2 + 0.22 * F64(turn))
   }
@@ -97,6 +106,6 @@ fn Band.fader(self, volume: F64, start: F64, seconds: F64) -> GainNode {
   fader = GainNode(@context)
   fader.gain.set_value_at_time(volume, start)
   fader.gain.exponential_ramp_to_value_at_time(0.0005, start + seconds)
-  fader.connect(@context.destination)
+  fader.connect(@output)
   fader
 }
