@@ -27,8 +27,8 @@ best. `?` lists the keys.
 
 | Rule | Proved | Only tested |
 |-|-|-|
-| Plates change in no way but those below. | In a swell, a tick lets each plate drift, take one knock from another plate, and snap in two. In a calm, it lets them drift and grow, adds one rimless plate at most, and joins one pair at most. No plate changes, comes or goes in any other way. The swell goes by the hold that the tick is given. | How low a swell counts as calm, that drifting and growing keep a plate's shape, how fast it grows, and that a new plate is tiny and starts in open water. |
-| Plates lose corners only where they collide. | A knock changes a plate only if it touches another, and the two aren't moving together at that spot. It keeps every corner that's farther from that spot than 0.8 of the plate's mean radius. Drifting and growing keep the number of corners, and a snap leaves each corner on one of the halves. | That a collision does chip a plate, that a chip adds no ice, and that a join keeps all the ice of both plates. |
+| Plates change in no way but those below. | In a swell, a tick lets each plate drift, take one knock from another plate, and snap in two. In a calm, it lets them drift and grow, adds one rimless plate at most, and joins one pair at most. No plate changes, comes or goes in any other way. The swell rises in a tick that's held, until it's full, and falls in any other, until it's flat. | How fast the swell moves, how low it counts as calm, that drifting and growing keep a plate's shape, how fast it grows, and that a new plate is tiny and starts in open water. |
+| Plates lose corners only where they collide. | A knock changes a plate only if it touches another, and the two are closing on each other at that spot. It keeps every corner that's farther from that spot than 0.8 of the plate's mean radius. Drifting and growing keep the number of corners, and a snap leaves each corner on one of the halves. | Which way two plates face each other, that a collision does chip a plate, that a chip adds no ice, and that a join keeps all the ice of both plates. |
 | Plates join only where they touch. | Two plates join only if some spot lies on both. The new plate replaces those two, and no other. | The geometry of "lies on", and that plates which touch or overlap do start to freeze together. |
 | Waves snap plates that span too much of a crest. | A plate snaps only in a swell, on a crest, and if it's wider than the sea's limit. Both halves stay in the sea. | Measuring the span, where the crests are, the limit for each height of swell, that a wide plate does snap, and where it cracks. |
 | Knocks raise rims. | A knock adds a twenty-fifth of a full rim, and nothing else changes a plate's rim. A join starts with half the mean of its two rims, and a half with a third of the whole's, so neither starts as a pancake. | The tenth of a second between knocks. |

@@ -25,8 +25,8 @@ pub type Game {
   // The party is never late.
   claim @ticks_left > 0 or (@ticks_left == 0 and @stage == :arrived)
 
-  // Only a tick changes the sea, and nothing changes who's coming.
-  claim every method except [tick] { identical(@sea, old @sea) }
+  // Only a tick changes the sea or the clock, and nothing changes who's coming.
+  claim every method except [tick] { identical(@sea, old @sea) and @ticks_left == old @ticks_left }
   claim every method { @level == old @level and @party == old @party }
 
   // Once the party is here, no seal loses its place and no star is won or lost.
@@ -57,6 +57,8 @@ pub fn Game.showcase() -> Game {
 }
 
 pub fn Game.begin(edit self) {
+  claim @stage == if old @stage == :waiting { :approaching } else { old @stage }
+
   if @stage == :waiting { @stage = :approaching }
 }
 

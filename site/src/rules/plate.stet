@@ -114,9 +114,13 @@ pub fn Plate.knock_against(edit self, other: Plate) -> Point? {
 
 pub spec fn Plate.is_just_knocked(self) -> Bool { identical(@knocked_at, @age) }
 
+// They meet at the spot, and are running into each other there.
 spec fn collide_at(first: Plate, second: Plate, spot: Point) -> Bool {
+  approach = first.velocity_at(spot) - second.velocity_at(spot)
   meet_at(first.outline, second.outline, spot)
-    and (first.velocity_at(spot) - second.velocity_at(spot)).length() >= knocking_speed
+    and approach.length() >= knocking_speed
+    and touch(first.outline, second.outline) is some(contact)
+    and approach.dot(contact.normal) > 0.0
 }
 
 pub fn are_colliding(first: Plate, second: Plate, contact: Touch) -> Bool {

@@ -18,6 +18,15 @@ pub const heading = point(0.96, 0.28)
 pub data Swell { height: F64 = 0.0, phase: F64 = 0.0 }
 
 pub fn Swell.advance(edit self, is_raised: Bool, seconds: F64) {
+  // Holding raises it until it's full, and letting go lowers it until it's flat.
+  claim if 0.0 <= old @height <= 1.0 and 0.01 <= seconds <= 1.0 {
+    if is_raised {
+      old @height < @height < 1.0 or @height == 1.0
+    } else {
+      0.0 < @height < old @height or @height == 0.0
+    }
+  }
+
   change = if is_raised { seconds / seconds_to_rise } else { -seconds / seconds_to_fall }
   @height = (@height + change).clamp(0.0, 1.0)
   @phase = @after(seconds).phase
