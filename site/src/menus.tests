@@ -102,6 +102,8 @@ test "stars outlast a reload, and any level can be chosen" {
   expect tab.count(css(".levels .won")) == 2
   tab.click(css(".levels li:last-child button"))
   expect tab.texts(css("h1")) == ["The Whole Colony"] and tab.count(css(".guests li")) == 10
+  expect tab.texts(css(".weight"))
+    == [360, 360, 240, 140, 140, 90, 90, 60, 60, 30].map(kilos => "{kilos} kg")
 }
 
 test "a worse result doesn't replace a better one from another tab" {
