@@ -79,6 +79,17 @@ test "the sea itself can be held, and a touch that's canceled lets go" {
   expect not is_raised(tab)
 }
 
+test "one finger can call the seals in while another holds the swell" {
+  set_time_limit(120s)
+
+  tab = first_level()
+  tab.finger_down(swell_button, 20.0, 20.0)
+  expect becomes_true(20s, () => tab.is_enabled("Call them in"))
+  tab.finger_down("Call them in", 20.0, 20.0, finger: 2)
+  tab.finger_up(finger: 2)
+  expect tab.is_visible("The seals are here")
+}
+
 test "Enter holds the swell button, but the other mouse button doesn't" {
   tab = first_level()
   tab.key_down("enter")
