@@ -79,11 +79,16 @@ test "the sea itself can be held, and a touch that's canceled lets go" {
   expect not is_raised(tab)
 }
 
-test "one finger can call the seals in while another holds the swell" {
-  set_time_limit(120s)
+test "a tap calls the seals in, whatever is holding the swell" {
+  set_time_limit(180s)
 
   tab = first_level()
-  tab.finger_down(swell_button, 20.0, 20.0)
+  match each("a finger on the button", "a finger on the sea", "space") {
+    "a finger on the button" => tab.finger_down(swell_button, 20.0, 20.0)
+    "a finger on the sea" => tab.finger_down(css("canvas"), 600.0, 200.0)
+    else => tab.key_down("space")
+  }
+
   expect becomes_true(20s, () => tab.is_enabled("Call them in"))
   tab.finger_down("Call them in", 20.0, 20.0, finger: 2)
   tab.finger_up(finger: 2)
