@@ -51,7 +51,14 @@ view Helm() {
   <p class="hint" role="status">{@hint}</p>
   <div class="buttons">
     <SwellButton/>
-    <button class="call" disabled={not @can_call} on.click={play.call_in()}>
+
+    // A browser makes no click from a tap while another finger is down.
+    <button
+      class="call"
+      disabled={not @can_call}
+      on.click={play.call_in()}
+      on.pointerup={if event.touch and play.is_raised { play.call_in() }}
+    >
       <Icon name={icons.megaphone}/>"Call them in"
     </button>
   </div>
