@@ -5,10 +5,31 @@ each needs a round pancake to rest on. In a calm, plates grow and freeze togethe
 knock each other round and raise their rims, and the widest ones snap.
 
     stet run --watch    # serves it at http://127.0.0.1:8080
-    stet test           # needs Node 22.15 or later, and Chromium
+    stet test --scripts # needs Node 22.15 or later, and Chromium
     stet prove
 
 It's written in Stet, whose pages are experimental. It has only been tried in Chromium.
+
+## Questions for the owner
+
+The game does the first thing in each of these, until the owner says otherwise. The figures are from
+random games that were run by hand.
+
+1. **May a chip reach far from the blow?** Its reach goes by the struck plate alone, so one knock
+   took a corner 129 units away from a plate with a radius of 195. That's the width of a 260 kg
+   pancake. The smaller plate could limit it, and large plates would then round more slowly.
+2. **May a join swallow corners?** The brief has plates lose corners only where they collide, but a
+   join fills in the water between two plates, and the corners that faced it. Keeping them would
+   need plates that aren't convex.
+3. **May a join cover a third plate?** A covered pancake still counts as a seal's place, as happened
+   for 4 ticks in 960 games. Such a join could wait, or take the third plate in.
+4. **May joins take the ice past a level's limit?** It has reached 6,045 kg against 3,200. Joins
+   could stop at the limit, but so would the only way left to make a larger plate.
+5. **Should a plate's direction matter to a snap?** Its greatest width counts, whichever way it's
+   turned. Measured along the way that the waves travel, 29% of the plates that snapped were within
+   the limit.
+6. **Is 19.03 seconds "20 seconds to spare"?** It is while the clock rounds up. The clock could
+   round down instead, and would then show 0 for the last second.
 
 ## How to play
 
@@ -27,7 +48,7 @@ best. `?` lists the keys.
 
 | Rule | Proved | Only tested |
 |-|-|-|
-| Plates change in no way but those below. | In a swell, a tick lets each plate drift, take one knock from another plate, and snap in two. In a calm, it lets them drift and grow, adds one rimless plate at most, and joins one pair at most. No plate changes, comes or goes in any other way. The swell rises in a tick that's held, until it's full, and falls in any other, until it's flat. | How fast the swell moves, how low it counts as calm, that drifting and growing keep a plate's shape, how fast it grows, and that a new plate is tiny and starts in open water. |
+| Plates change in no way but those below. | In a swell, a tick lets each plate drift, take one knock from another plate, and snap in two. In a calm, it lets them drift and change size, adds one rimless plate at most, and joins one pair at most. No plate changes, comes or goes in any other way. The swell rises in a tick that's held, until it's full, and falls in any other, until it's flat. | How fast the swell moves, how low it counts as calm, that drifting and growing keep a plate's shape, that a calm makes it larger and not smaller, how fast, and that a new plate is tiny and starts in open water. |
 | Plates lose corners only where they collide. | A knock changes a plate only if it touches another, and the two are closing on each other at that spot. It keeps every corner that's farther from that spot than 0.8 of the plate's mean radius. Drifting and growing keep the number of corners, and a snap leaves each corner on one of the halves. | Which way two plates face each other, that a collision does chip a plate, that a chip adds no ice, and that a join keeps all the ice of both plates. |
 | Plates join only where they touch. | Two plates join only if some spot lies on both. The new plate replaces those two, and no other. | The geometry of "lies on", and that plates which touch or overlap do start to freeze together. |
 | Waves snap plates that span too much of a crest. | A plate snaps only in a swell, on a crest, and if it's wider than the sea's limit. Both halves stay in the sea. | Measuring the span, where the crests are, the limit for each height of swell, that a wide plate does snap, and where it cracks. |
@@ -47,12 +68,15 @@ They take floats as they are, and know no geometry. So the tests have an audit, 
 every plate, corner and event of a tick with its own plain measurements. It runs on every tick of
 all eight levels, in a calm, in a swell and in three random rhythms, and on small generated seas.
 Model players show that every level can be won with three stars, and that only the first can be won
-by holding throughout.
+by holding throughout. They begin at once, and the ice drifts while a person reads the briefing.
+After such a wait, they get The Great Sheet's three stars only about half the time.
 
 Nothing on the page is proved: not its keys, its storage or what it draws. Page tests play levels in
 Chromium, and compare the panel and the canvas's pixels with the same game worked out apart from the
 page. They do that for the first level's pups, and for a party of five weights in which some are
-left swimming. The sound runs in those tests, but nobody has listened to it.
+left swimming. Others check that a held key presses no button that appears under it, and that the
+controls fit windows from 320 by 568 up, either way round. test/sound.mjs records the sound, and
+checks that there is some and that Mute stops it. Nobody has listened to it.
 
 ## Where the brief was silent
 
@@ -71,6 +95,7 @@ left swimming. The sound runs in those tests, but nobody has listened to it.
 - **"20 seconds to spare" goes by the clock,** which rounds up. So 19.03 seconds is enough, and
   nobody who sees 20 is refused the star.
 - **The ice keeps its shape before a level begins and after the seals arrive.**
+- **A second finger can call the seals in,** but the toolbar only takes a tap once the first is up.
 
 ## The code
 

@@ -31,7 +31,7 @@ pub spec fn have_only_frozen(was: [Plate], now: [Plate], weather: Weather) -> Bo
   }
 }
 
-// Under the limit, each plate is enlarged about its center, and there may be a new one with no rim.
+// Under the limit, each plate is scaled about its center, and there may be a new one with no rim.
 pub spec fn have_only_grown(was: [Plate], now: [Plate], weather: Weather) -> Bool {
   if was.sum(plate => plate.outline.area) < area_for(weather.most_kilos) {
     (now.size == was.size or (now.size == was.size + 1 and now[was.size].rim == 0.0))

@@ -3,7 +3,8 @@ import ./outline { Outline }
 import ./point { Point, distance }
 import ./touch { has_corner }
 
-// A chip leaves no edge shorter than this share of the plate's radius, which limits its corners.
+// A chip leaves no stump of an edge shorter than this share of the plate's radius, which limits its
+// corners.
 const finest_edge = 0.12
 
 // Takes off the corners within `reach` of the spot, and leaves a straight edge across the gap.
