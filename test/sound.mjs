@@ -76,16 +76,19 @@ function listen() {
   addEventListener("load", async () => {
     while (!button("Play")) await settle();
     const report = await play().catch((error) => ({ error: error.stack }));
-    await fetch("/report", { method: "POST", body: JSON.stringify(report) });
+
+    // A development build's content policy has no room for a fetch, but lets it load pictures.
+    new Image().src = `/report?${encodeURIComponent(JSON.stringify(report))}`;
   });
 }
 
 const { promise: heard, resolve, reject } = Promise.withResolvers();
-const server = createServer(async (request, response) => {
-  const file = join(process.env.SITE, request.url == "/" ? "index.html" : request.url);
-  response.setHeader("content-type", request.url == "/" ? "text/html" : "text/javascript");
-  if (request.url == "/report") resolve(JSON.parse(Buffer.concat(await request.toArray())));
-  if (request.url == "/listen.js") return response.end(`(${listen})()`);
+const server = createServer((request, response) => {
+  const [path, query] = request.url.split("?");
+  const file = join(process.env.SITE, path == "/" ? "index.html" : path);
+  response.setHeader("content-type", path == "/" ? "text/html" : "text/javascript");
+  if (path == "/report") resolve(JSON.parse(decodeURIComponent(query)));
+  if (path == "/listen.js") return response.end(`(${listen})()`);
   if (!existsSync(file)) return response.writeHead(404).end();
   response.end(readFileSync(file, "utf8").replace("</title>", `$&<script src="/listen.js"></script>`));
 }).listen(process.env.PORT, "127.0.0.1");
@@ -93,6 +96,7 @@ const server = createServer(async (request, response) => {
 const profile = mkdtempSync(join(tmpdir(), "sound-"));
 const browser = spawn(process.env.CHROME_PATH ?? process.env.CHROME ?? "chromium", [
   "--headless",
+  "--enable-logging=stderr",
   "--window-size=500,400",
   `--user-data-dir=${profile}`,
   // Chromium's sandbox won't start for root.
@@ -101,9 +105,11 @@ const browser = spawn(process.env.CHROME_PATH ?? process.env.CHROME ?? "chromium
 ], { stdio: ["ignore", "ignore", "pipe"] }).on("error", reject);
 
 // Chromium's helpers share the pipe, so it only closes once none is left to write to the profile.
-browser.stderr.resume();
+let log = "";
+browser.stderr.on("data", (text) => (log += text));
 const closed = new Promise((done) => browser.on("close", done));
-setTimeout(() => reject(new Error("the page never reported")), 120_000).unref();
+closed.then(() => reject(new Error(`Chromium stopped:\n${log}`)));
+setTimeout(() => reject(new Error(`the page never reported:\n${log}`)), 120_000).unref();
 
 try {
   const report = await heard;
