@@ -24,7 +24,7 @@ random games that were run by hand.
 3. **May a join cover a third plate?** A covered pancake still counts as a seal's place, as happened
    for 4 ticks in 960 games. Such a join could wait, or take the third plate in.
 4. **May joins take the ice past a level's limit?** It has reached 6,045 kg against 3,200. Joins
-   could stop at the limit, but so would the only way left to make a larger plate.
+   could stop at the limit too, but then no plate could get any larger.
 5. **Should a plate's direction matter to a snap?** Its greatest width counts, whichever way it's
    turned. Measured along the way that the waves travel, 29% of the plates that snapped were within
    the limit.
