@@ -91,7 +91,8 @@ const server = createServer((request, response) => {
   if (path == "/listen.js") return response.end(`(${listen})()`);
   if (!existsSync(file)) return response.writeHead(404).end();
   response.end(readFileSync(file, "utf8").replace("</title>", `$&<script src="/listen.js"></script>`));
-}).listen(process.env.PORT, "127.0.0.1");
+});
+await new Promise((done) => server.listen(0, "127.0.0.1", done));
 
 const profile = mkdtempSync(join(tmpdir(), "sound-"));
 const browser = spawn(process.env.CHROME_PATH ?? process.env.CHROME ?? "chromium", [
@@ -101,7 +102,7 @@ const browser = spawn(process.env.CHROME_PATH ?? process.env.CHROME ?? "chromium
   `--user-data-dir=${profile}`,
   // Chromium's sandbox won't start for root.
   ...(process.getuid?.() === 0 ? ["--no-sandbox"] : []),
-  `http://127.0.0.1:${process.env.PORT}/`,
+  `http://127.0.0.1:${server.address().port}/`,
 ], { stdio: ["ignore", "ignore", "pipe"] }).on("error", reject);
 
 // Chromium's helpers share the pipe, so it only closes once none is left to write to the profile.
