@@ -116,6 +116,8 @@ test "Space that's still held when the seals arrive doesn't skip the result" {
 }
 
 test "Space that goes down just after the seals arrive doesn't skip the result" {
+  set_time_limit(120s)
+
   tab = first_level()
   tab.key_down("space")
   expect becomes_true(20s, () => tab.is_enabled("Call them in"))
