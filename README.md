@@ -10,27 +10,6 @@ knock each other round and raise their rims, and the widest ones snap.
 
 It's written in Stet, whose pages are experimental. It has only been tried in Chromium.
 
-## Questions for the owner
-
-The game does the first thing in each of these, until the owner says otherwise. The figures are from
-random games that were run by hand.
-
-1. **May a chip reach far from the blow?** Its reach goes by the struck plate alone, so one knock
-   took a corner 129 units away from a plate with a radius of 195. That's the width of a 260 kg
-   pancake. The smaller plate could limit it, and large plates would then round more slowly.
-2. **May a join swallow corners?** The brief has plates lose corners only where they collide, but a
-   join fills in the water between two plates, and the corners that faced it. Keeping them would
-   need plates that aren't convex.
-3. **May a join cover a third plate?** A covered pancake still counts as a seal's place, as happened
-   for 4 ticks in 960 games. Such a join could wait, or take the third plate in.
-4. **May joins take the ice past a level's limit?** It has reached 6,045 kg against 3,200. Joins
-   could stop at the limit too, but then no plate could get any larger.
-5. **Should a plate's direction matter to a snap?** Its greatest width counts, whichever way it's
-   turned. Measured along the way that the waves travel, 29% of the plates that snapped were within
-   the limit.
-6. **Is 19.03 seconds "20 seconds to spare"?** It is while the clock rounds up. The clock could
-   round down instead, and would then show 0 for the last second.
-
 ## How to play
 
 **Hold Space, the button or the sea** to raise the swell, and let go for calm. The swell takes three
@@ -42,7 +21,41 @@ marks each one that a seal would choose now. A snowflake warns of a join, and a 
 The seals arrive when the clock runs out, or you can call them in once they all have a place. There
 are eight levels. Each has a star for seating everyone, and two more on top of that: one if every
 place is 90% round, and one if the clock still shows 20 seconds or more. The browser keeps your
-best. `?` lists the keys.
+best. P pauses and resumes, and `?` lists the other keys.
+
+## A season
+
+A season is party after party on one sea, for a score. It earns no stars.
+
+- **Its number,** from 1 to 9999, fixes the starting ice and every party. The briefing shows a random
+  one, which you may retype, and refuses anything else. "Start over" keeps it.
+- **A party** has two to six seals. It arrives after 40 seconds, or when you call it in, and the next
+  one's clock starts at once. The first weighs about 150 kg, and later ones tend to be heavier. Gold
+  rings, hints and "Call them in" count only free plates.
+- **A seal rests** for 45 seconds of play. Its plate joins no other, but still grows, takes knocks
+  and snaps. Then it floats away on that plate, which touches nothing from then on, and doesn't count
+  toward the ice limit.
+- **A seal slips off** in the tick in which its plate snaps or can no longer bear it. It chooses
+  again, and keeps its leaving time. The hint warns when a taken plate is cracking.
+- **Within a tick,** seals whose time is up leave, and then the ice changes. Then all who slipped or
+  arrived choose together, heaviest first, and the earlier party first among equals.
+- **A seal that finds no place is lost.** Once three or more are, the season ends and the ice keeps
+  its shape. The result names each, and says whether no free plate was large enough, or those that
+  were weren't pancakes.
+- **A seal scores its kilos** when it floats away, or at the end if it's still resting. That's
+  doubled for a snug place: its last plate bore at most one and a half times its weight when it chose
+  it. Snug places are marked ×2.
+- **The browser keeps the best finished score,** with its season's number. Only a higher one replaces
+  it. The stars are kept apart, so they load even if that score is damaged.
+
+These must always hold:
+
+- No plate is ever counted for two seals, even from different parties, and a resting seal's plate can
+  always bear it.
+- Every seal that has arrived is exactly one of resting, floated away or lost, and scores once at
+  most.
+- Seasons change nothing about how the eight levels play. In a season, the only new thing that can
+  happen to a plate is leaving with its seal.
 
 ## The rules that it keeps
 
@@ -78,23 +91,25 @@ left swimming. Others check that a held key presses no button that appears under
 controls fit windows from 320 by 568 up, either way round. test/sound.mjs records the sound, and
 checks that there is some and that Mute stops it. Nobody has listened to it.
 
-## Where the brief was silent
+## Rules that the brief didn't give
 
 - **Only a pancake can bear a seal.** It has to be 85% round and have a full rim. Roundness is the
   share that a plate fills of the circle, about its center, through its farthest corner.
 - **Size is counted in whole kilos,** in proportion to area.
+- **A chip's reach goes by the struck plate alone,** up to 0.8 of its mean radius. So a small plate
+  can take a corner off a large one far from the blow.
 - **A join freezes the water between two plates,** so the corners that faced each other end up
-  inside the new plate. Only a collision takes ice away.
+  inside the new plate. Only a collision takes ice off a plate.
 - **A plate's span is its greatest width,** whichever way it's turned, and it snaps across that.
 - **A join may cover a third plate,** as about one in thirty does. That plate stays whole and
-  separate, until it's pushed out or freezes on. In the audited games, no plate's center stays
-  covered for more than two seconds.
-- **Each level's ice stops growing at a limit, but goes on joining.** The water that joins freeze
-  isn't limited, so a calm throughout Old Whiskers ends with over 4,000 kg against a limit of 2,800.
-  In the audited games, growth alone never makes a plate for a bearded seal.
+  separate, until it's pushed out or freezes on, and a covered pancake still counts as a place. In
+  the audited levels, no plate's center stays covered for more than two seconds.
+- **The ice stops growing at a limit, but goes on joining.** The water that joins freeze isn't
+  limited, so a calm throughout Old Whiskers ends with over 4,000 kg against a limit of 2,800. In
+  the audited levels, growth alone never makes a plate for a bearded seal.
 - **"20 seconds to spare" goes by the clock,** which rounds up. So 19.03 seconds is enough, and
   nobody who sees 20 is refused the star.
-- **The ice keeps its shape before a level begins and after the seals arrive.**
+- **The ice keeps its shape before a level begins and after its seals arrive.**
 - **A second finger can call the seals in,** but the toolbar only takes a tap once the first is up.
 
 ## The code
