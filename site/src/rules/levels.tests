@@ -134,3 +134,28 @@ test "no rhythm leaves a level with broken, lost, piled-up or countless plates" 
 
   expect piles_in(game).is_empty()
 }
+
+// The number of plates, their kilos, and a sum that any change to a plate's path would upset.
+fn fingerprint(level: Level) -> (Int, Int, Text) {
+  var game = Game(level)
+  for _ in 0..2 * ticks_per_second { _ = game.tick(false) }
+
+  game.begin()
+  while game.stage == :approaching { _ = game.tick(game.seconds_left() % 20 < 11) }
+
+  plates = game.sea.plates
+  spread = plates.sum(plate => F64(plate.id) * plate.outline.center.length())
+  (plates.size, plates.sum(plate => plate.kilos()), spread.to_fixed(4))
+}
+
+// These were recorded before there were seasons, which must change nothing about a level.
+test fingerprint {
+  :first_ice    => (30, 2261, "297665.4154")
+  :mothers      => (24, 1994, "395551.8394")
+  :great_sheet  => (25, 1997, "454338.6727")
+  :old_whiskers => (22, 1986, "376597.3273")
+  :from_nothing => (23, 1637, "436060.7285")
+  :hard_frost   => (22, 2093, "733448.0175")
+  :steep_seas   => (50, 1830, "2021027.2741")
+  :whole_colony => (27, 2542, "685413.5186")
+}
