@@ -15,7 +15,7 @@ var listener = shortcuts.Listener()
 
 const commands: List<Command<Action>> = [
   Command { id: :call_in, label: "Call the seals in", keys: "c" },
-  Command { id: :pause, label: "Pause", keys: "p" },
+  Command { id: :pause, label: "Pause or resume", keys: "p" },
   Command { id: :restart, label: "Start the level over", keys: "r" },
   Command { id: :mute, label: "Sound on or off", keys: "m" },
   Command { id: :levels, label: "Levels", keys: "l" },
@@ -30,7 +30,7 @@ pub fn press_key(event: KeyEvent) {
 pub fn run(id: Action) {
   match id {
     :call_in => play.call_in()
-    :pause => play.pause()
+    :pause => if play.overlay == :pause { play.resume() } else { play.pause() }
     :restart => if not play.is_title { play.open(play.game.level) }
     :mute => sound.toggle()
     :levels => play.show(:levels)
@@ -78,13 +78,16 @@ pub view Dialogs() {
   }
 }
 
-// Space may still be down from holding the swell, and its repeats mustn't press a button in here.
+// No key leaves a dialog, so the one that resumes has to be heard in here. Space may still be down
+// from holding the swell, and its repeats mustn't press a button.
+fn press_key_in_dialog(event: KeyEvent) {
+  if event.key == " " and event.repeat { event.prevent_default() }
+  if play.overlay != :pause or event.repeat { return }
+  if @listener.press(event, commands.filter(it => it.id == :pause)) is some(id) { run(id) }
+}
+
 view Menu(children: view(), ...dialog) {
-  <dialog.Dialog
-    on.close={play.resume()}
-    on.keydown={if event.key == " " and event.repeat { event.prevent_default() }}
-    ...
-  >
+  <dialog.Dialog on.close={play.resume()} on.keydown={press_key_in_dialog(event)} ...>
     children()
   </dialog.Dialog>
 }

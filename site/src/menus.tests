@@ -19,6 +19,36 @@ test "every dialog stops the clock and lets go of the swell" {
   expect seconds_left(tab) == 56
 }
 
+test "P pauses, and P again resumes with the clock where it was" {
+  tab = first_level()
+  wait(2.5s)
+  tab.press("p")
+  if each(false, true) { tab.click(css("dialog h2")) }
+  wait(5s)
+  expect tab.is_visible("Paused")
+  tab.press("p")
+  expect tab.count(role(:dialog)) == 0 and seconds_left(tab) == 58
+  wait(2s)
+  expect seconds_left(tab) == 56
+}
+
+test "a P that's held down only pauses, and no other shortcut ends a pause" {
+  tab = first_level()
+  tab.key_down("p")
+  tab.key_repeat("p")
+  tab.key_up("p")
+  for key in ["r", "l", "ctrl+p"] { tab.press(key) }
+
+  expect tab.is_visible("Paused")
+}
+
+test "P doesn't close the other dialogs" {
+  tab = first_level()
+  tab.press(each("l", "?"))
+  tab.press("p")
+  expect tab.count(role(:dialog)) == 1 and not tab.is_visible("Paused")
+}
+
 test "a key whose release is never heard doesn't hold the swell after a pause" {
   tab = first_level()
   tab.key_down("space")
