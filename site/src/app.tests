@@ -1,5 +1,8 @@
 import test_tabs { BrowserTab, becomes_true, css, role, wait }
-import ./visits { first_level, is_raised, open_level, seconds_left, swell_button, visit, win }
+import ./visits {
+  begin_level, expect_readable, first_level, is_raised, open_level, seconds_left, swell_button,
+  visit, win,
+}
 
 with test_tabs
 
@@ -149,6 +152,19 @@ test "the largest party fits a phone, held either way" {
   }
 
   expect tab.bounding_box(css("#pool")).height > 250.0
+}
+
+test "the last level's weights and the swell's caption can be read on the smallest phones" {
+  set_time_limit(120s)
+
+  tab = begin_level(8)
+  tab.key_down("space")
+  wait(1s)
+  expect tab.is_visible("Swell: corners chip, wide plates snap")
+  for (width, height) in [(320, 568), (360, 640), (440, 800), (441, 800), (568, 320)] {
+    tab.resize(width, height)
+    expect_readable(tab)
+  }
 }
 
 // Tries windows from the smallest phone's up, on both sides of each size where the styles change.

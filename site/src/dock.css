@@ -54,7 +54,7 @@ footer > * { pointer-events: auto; }
 }
 .swell[aria-pressed="true"] { border-color: white; box-shadow: 0 0 1.6rem #6fd6e688; }
 .swell b { font-size: 1.1rem; }
-.swell small { color: #d3f1f7; font-size: 0.74rem; font-weight: 400; }
+.swell small { padding: 0 0.9rem; color: #d3f1f7; font-size: 0.74rem; font-weight: 400; line-height: 1.05; white-space: normal; }
 .tide { position: absolute; inset: 0 auto 0 0; z-index: -1; background: linear-gradient(90deg, #126a8f, #1686ad); }
 
 .call { flex: none; height: 3.7rem; color: #2b1c00; background: var(--gold); border-color: var(--gold); }
@@ -80,5 +80,6 @@ footer > * { pointer-events: auto; }
   footer { height: 5.4rem; gap: 0.25rem; padding-bottom: 0.4rem; }
   .notice { padding: 0.5rem 0.9rem; }
   .notice p, .hint { font-size: 0.85rem; }
-  .swell, .call { height: 2.9rem; }
+  .swell, .call { height: 3.2rem; }
+  .swell b { font-size: 1rem; line-height: 1.1; }
 }

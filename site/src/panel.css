@@ -82,3 +82,8 @@ li { margin: 0; }
   .goals { grid-template-columns: auto auto; justify-content: center; }
   .goals li:nth-child(2) { grid-area: 2 / 1 / auto / span 2; justify-self: center; }
 }
+
+/* In a crowded row, "kg" goes under its number. */
+@media (max-width: 440px) and (orientation: portrait) {
+  .guests:has(li:nth-child(8)) .weight { width: min-content; font-size: 0.72rem; line-height: 1; text-align: center; white-space: normal; }
+}

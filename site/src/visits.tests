@@ -1,5 +1,5 @@
 // Steps that the page tests share.
-import test_tabs { BrowserTab, becomes_true, css, open_blank_tab, wait }
+import test_tabs { BoundingBox, BrowserTab, becomes_true, css, open_blank_tab, wait }
 
 pub const swell_button = "Hold for swell"
 
@@ -45,4 +45,24 @@ pub fn begin_level(number: Int) -> BrowserTab {
   open_level(tab, number)
   tab.click("Begin")
   tab
+}
+
+pub fn is_inside(inner: BoundingBox, outer: BoundingBox) -> Bool {
+  outer.x <= inner.x
+    and inner.x + inner.width <= outer.x + outer.width
+    and outer.y <= inner.y
+    and inner.y + inner.height <= outer.y + outer.height
+}
+
+// The party's weights have clear space between them, and the swell's button holds all its words.
+pub fn expect_readable(tab: BrowserTab) {
+  weights = tab.bounding_boxes(css(".guests .weight"))
+  for at, weight in weights {
+    padded = BoundingBox { ..weight, width: weight.width + 4.0 }
+    expect not weights[at + 1..].any(next => padded.overlaps(next))
+  }
+
+  button = tab.bounding_box(swell_button)
+  expect tab.bounding_boxes(css(".swell :is(b, small)")).all(words => is_inside(words, button))
+  expect not tab.overflows_horizontally(css(".swell"))
 }
