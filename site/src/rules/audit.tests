@@ -13,7 +13,8 @@ const tick = 1.0 / 30.0
 const area_per_kilo = 50.0
 const rounding = 1e-6
 
-pub fn expect_lawful(before: Sea, after: Sea, events: [Event]) {
+// `taken` has the ids of the plates that seals are resting on.
+pub fn expect_lawful(before: Sea, after: Sea, events: [Event], taken: [Int] = []) {
   floated = before.plates.map(plate => after_floating(plate, after))
   (old_ids, ids) = (ids_of(before.plates), ids_of(after.plates))
   expect ids.size == after.plates.size
@@ -30,7 +31,7 @@ pub fn expect_lawful(before: Sea, after: Sea, events: [Event]) {
   expect fresh.all(plate => is_convex(plate.outline))
   changes = Changes { floated, kept, gone, fresh }
   if after.swell.height < 0.12 {
-    expect_calm(changes, before, after, events)
+    expect_calm(changes, before, after, events, taken)
   } else {
     expect_swell(changes, after, events)
   }
@@ -170,7 +171,7 @@ fn is_on_a_crest(outline: Outline, sea: Sea) -> Bool {
   (tau * along / 330.0 - sea.swell.phase).cos() > 0.9
 }
 
-fn expect_calm(changes: Changes, before: Sea, after: Sea, events: [Event]) {
+fn expect_calm(changes: Changes, before: Sea, after: Sea, events: [Event], taken: [Int]) {
   for (was, now) in changes.kept {
     expect_grown(was.outline, now.outline, before)
     expect now.rim == was.rim
@@ -183,15 +184,17 @@ fn expect_calm(changes: Changes, before: Sea, after: Sea, events: [Event]) {
     expect changes.floated.all(plate => water_between(plate.outline, seed.outline.center) >= 14.0)
   }
 
-  // Plates are freezing together just while they touch.
-  for at, second in changes.floated {
-    for first in changes.floated[..at] {
+  // Plates are freezing together just while they touch, and both are free.
+  free = changes.floated.filter(plate => not taken.has(plate.id))
+  expect not changes.gone.any(plate => taken.has(plate.id))
+  for at, second in free {
+    for first in free[..at] {
       if do_overlap(first.outline, second.outline) { expect after.bonds.has((first.id, second.id)) }
     }
   }
 
   for ids, bond in after.bonds {
-    expect changes.floated.count(
+    expect free.count(
       plate => [ids.0, ids.1].has(plate.id) and is_on(plate.outline, bond.spot)
     ) == 2
   }

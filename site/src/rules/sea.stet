@@ -45,8 +45,8 @@ pub type Sea {
     plate.id < @next_id and every earlier in 0..at { @plates[earlier].id != plate.id }
   }
 
-  // Whatever other files call, now or later, is a tick or leaves the ice to drift.
-  claim every pub method {
+  // Whatever else other files call, now or later, is a tick or leaves the ice to drift.
+  claim every pub method except [send_off] {
     laws.is_tick(old self, self) or laws.have_only_drifted(old @plates, @plates)
   }
   claim every method { identical(@weather, old @weather) }
@@ -59,7 +59,9 @@ pub fn Sea.new(weather: Weather, outlines: [Outline], seed: Int, rim: F64 = 0.0)
 
 pub fn Sea.safe_span(self) -> F64 { @swell.safe_span(@weather.full_span) }
 
-pub fn Sea.tick(edit self, is_raised: Bool) -> List<Event> {
+// `taken` has the ids of the plates that seals are resting on.
+pub fn Sea.tick(edit self, is_raised: Bool, taken: [Int] = []) -> List<Event> {
+  claim if @swell.is_calm() { laws.are_still_there(taken, old @plates, @plates) }
   claim if @swell.is_calm() { Plate.knock_against never called }
   claim if not @swell.is_calm() { joined never called and Plate.grow never called }
   claim laws.is_tick(old self, self)
@@ -71,7 +73,7 @@ pub fn Sea.tick(edit self, is_raised: Bool) -> List<Event> {
   spec knocked = @plates
   motion.bounce(edit @plates, contacts)
   spec bounced = @plates
-  if @swell.is_calm() { @freeze(contacts, edit events) } else { @bonds.clear() }
+  if @swell.is_calm() { @freeze(contacts, taken, edit events) } else { @bonds.clear() }
   spec frozen = @plates
   @bend(edit events)
 
@@ -99,6 +101,14 @@ pub fn Sea.rest(edit self) {
   motion.bounce(edit @plates, contacts)
   @bonds.clear()
   for edit plate in @plates { plate.bend(F64.infinity(), tick_seconds) }
+}
+
+// The plates with these ids leave the sea for good.
+pub fn Sea.send_off(edit self, ids: [Int]) {
+  claim identical(self, Sea { ..old self, plates: @plates })
+  claim identical(@plates, (old @plates).filter(plate => not ids.has(plate.id)))
+
+  @plates.retain(plate => not ids.has(plate.id))
 }
 
 fn Sea.float(edit self, is_raised: Bool) -> List<Contact> {
@@ -166,15 +176,16 @@ fn Sea.bend(edit self, edit events: List<Event>) {
 // How much a plate's radius gains in a second, in open water and the usual cold.
 const growth_rate = 1.1
 
-fn Sea.freeze(edit self, contacts: [Contact], edit events: List<Event>) {
+fn Sea.freeze(edit self, contacts: [Contact], taken: [Int], edit events: List<Event>) {
   proved require every contact in contacts { contact.first < contact.second }
+  claim laws.are_still_there(taken, old @plates, @plates)
   claim laws.have_only_frozen(old @plates, @plates, @weather)
 
   @grow()
   spec grown = @plates
 
   // A join moves plates in the list, which spoils the other contacts, so they wait for a tick.
-  if @tighten_bonds(contacts) is some(contact) and @join(contact) {
+  if @tighten_bonds(contacts, taken) is some(contact) and @join(contact) {
     events.push(:join(contact.touch.point))
   }
 
@@ -202,11 +213,13 @@ fn Sea.seed_plate(edit self) {
   @next_id += 1
 }
 
-// Returns a contact that has frozen solid. A bond is lost as soon as its plates part.
-fn Sea.tighten_bonds(edit self, contacts: [Contact]) -> Contact? {
+// Returns a contact that has frozen solid. A bond is lost as soon as its plates part, or one of
+// them is taken.
+fn Sea.tighten_bonds(edit self, contacts: [Contact], taken: [Int]) -> Contact? {
   var bonds = Map<(Int, Int), Bond>(), solid: Contact? = none
   for contact in contacts {
     (first, second) = (@plates[contact.first], @plates[contact.second])
+    if taken.has(first.id) or taken.has(second.id) { continue }
     gain = @weather.cold * tick_seconds / seconds_to_join(first, second)
     progress = (@bonds.get((first.id, second.id))?.progress else 0.0) + gain
     bonds[(first.id, second.id)] = Bond { spot: contact.touch.point, progress }

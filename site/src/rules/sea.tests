@@ -7,12 +7,12 @@ fn young_sea(seed: Int, count: Int = 14) -> Sea {
 }
 
 // Every tick is audited.
-fn Sea.run(edit self, is_raised: Bool, seconds: Int) -> List<Event> {
+fn Sea.run(edit self, is_raised: Bool, seconds: Int, taken: [Int] = []) -> List<Event> {
   var events = List<Event>()
   for _ in 0..seconds * ticks_per_second {
     before = self
-    news = @tick(is_raised)
-    expect_lawful(before, self, news)
+    news = @tick(is_raised, taken)
+    expect_lawful(before, self, news, taken)
     events.append(news)
   }
 
@@ -44,6 +44,35 @@ test "a swell breaks the bonds that haven't set" {
   expect sea.bonds.size > 0
   _ = sea.run(true, 1)
   expect sea.bonds.size == 0
+}
+
+test "taken plates grow and join nothing, while the free ones round them join" {
+  var sea = young_sea(1)
+  _ = sea.run(false, 2)
+  (first, second) = sea.bonds.keys()[0]
+  was = sea.plates.filter(plate => [first, second].has(plate.id))
+  expect sea.run(false, 15, taken: [first, second]).size >= 4
+  for plate in was {
+    expect sea.plates.any(now => now.id == plate.id and now.kilos() > plate.kilos())
+  }
+}
+
+test "a taken plate still takes knocks and snaps" {
+  outlines = [rectangle(-150.0, -100.0, 300.0, 200.0), rectangle(149.0, -20.0, 40.0, 40.0)]
+  var sea = Sea(Weather {}, outlines, 1)
+  _ = sea.run(true, 10, taken: [0, 1])
+  expect not sea.plates.any(plate => plate.id == 0)
+  expect sea.plates.any(plate => plate.id == 1 and plate.rim > 0.0)
+}
+
+test "a plate that's sent off no longer counts toward the limit" {
+  outlines = [rectangle(-150.0, -50.0, 100.0, 100.0), rectangle(50.0, -25.0, 50.0, 50.0)]
+  var sea = Sea(Weather { most_kilos: 250.0 }, outlines, 1)
+  _ = sea.run(false, 1)
+  expect sea.area() == 12_500.0
+  sea.send_off([0])
+  _ = sea.run(false, 1)
+  expect sea.plates[0].id == 1 and sea.plates[0].kilos() > 50
 }
 
 test "ice stops growing at the weather's limit, and doesn't shrink above it" {
