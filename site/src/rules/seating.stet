@@ -58,7 +58,7 @@ spec fn is_best_choice(seal: Seal, rafts: [Raft], taken: [Int?], choice: Int?) -
   }
 }
 
-fn smallest_free(seal: Seal, rafts: [Raft], taken: [Int?]) -> Int? {
+pub fn smallest_free(seal: Seal, rafts: [Raft], taken: [Int?]) -> Int? {
   claim is_best_choice(seal, rafts, taken, result)
 
   var best: Int? = none
