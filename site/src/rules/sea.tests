@@ -6,6 +6,12 @@ fn young_sea(seed: Int, count: Int = 14) -> Sea {
   Sea(Weather {}, shapes.scatter(edit rng, count, area_for(50.0)), seed)
 }
 
+// A sea of just these plates, for the tests of seasons.
+pub fn sea_of(weather: Weather, take plates: List<Plate>, swell: Swell = Swell {}) -> Sea {
+  next_id = 1 + (plates.map(plate => plate.id).max() else 0)
+  Sea { weather, plates, swell, next_id, rng: random.new(1) }
+}
+
 // Every tick is audited.
 fn Sea.run(edit self, is_raised: Bool, seconds: Int, taken: [Int] = []) -> List<Event> {
   var events = List<Event>()
