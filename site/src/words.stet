@@ -18,6 +18,7 @@ pub fn hint(advice: Advice) -> Text {
   match advice {
     :call_in => "Everyone has a place! Call them in, or keep rounding."
     :ease_off => "A plate that you need is cracking. Let go for a moment!"
+    :spare(seal) => "The plate under a {seal.title.lower_ascii()} is cracking. Let go for a moment!"
     :round_off => "There's enough ice. Hold the swell to knock it round."
     :snap => "There are too few plates. Hold the swell to snap a wide one."
     :grow(seal) =>

@@ -1,27 +1,46 @@
 // What the player had best do next.
 import ./game { Game }
 import ./plate { Plate }
-import ./seals { Seal }
+import ./seals { Party, Seal }
+import ./season { Season }
 import ./seating { Raft, seat }
 
-pub type Advice = call_in | ease_off | round_off | snap | grow(seal: Seal)
+// `spare` is for a seal that's resting on a plate with a crack in it.
+pub type Advice = call_in | ease_off | spare(seal: Seal) | round_off | snap | grow(seal: Seal)
 
 pub fn advice(game: Game) -> Advice {
   // It never says that everyone has a place unless it's so.
   claim if result == :call_in { game.has_room_for_all() }
 
-  hopes = seat(game.party, game.sea.plates.map(once_rounded))
-  for turn, hope in hopes {
-    if hope is some(at) and is_at_risk(game.sea.plates[at], game.party.seals[turn]) {
-      return :ease_off
+  advice_for(game.party, game.sea.plates, game.has_room_for_all())
+}
+
+// Those who are resting come first, and the party that's on its way can only have what's free.
+pub fn season_advice(season: Season) -> Advice {
+  claim if result == :call_in { season.has_room_for_all() }
+
+  var free = List<Plate>()
+  for plate in season.sea.plates {
+    match season.colony.guests.first_where(guest => guest.plate() == plate.id) {
+      some(guest) => if plate.strain > 0.0 { return :spare(guest.seal) }
+      none => free.push(plate)
     }
   }
 
-  if game.has_room_for_all() { return :call_in }
-  left_out = game.party.seals[hopes.find(none) else return :round_off]
+  advice_for(season.party, free, season.has_room_for_all())
+}
+
+fn advice_for(party: Party, plates: [Plate], has_room_for_all: Bool) -> Advice {
+  hopes = seat(party, plates.map(once_rounded))
   for turn, hope in hopes {
-    if hope is some(at) and can_spare_half(game.sea.plates[at], game.party.seals[turn]) {
-      if can_spare_half(game.sea.plates[at], left_out) { return :snap }
+    if hope is some(at) and is_at_risk(plates[at], party.seals[turn]) { return :ease_off }
+  }
+
+  if has_room_for_all { return :call_in }
+  left_out = party.seals[hopes.find(none) else return :round_off]
+  for turn, hope in hopes {
+    if hope is some(at) and can_spare_half(plates[at], party.seals[turn]) {
+      if can_spare_half(plates[at], left_out) { return :snap }
     }
   }
 

@@ -13,7 +13,7 @@ pub fn parse_number(text: Str) -> SeasonNumber? {
   SeasonNumber.of(try text.trim().parse_digits(10))
 }
 
-const weather = Weather { cold: 1.5, most_kilos: 3200.0 }
+const weather = Weather { cold: 1.5, most_kilos: 3800.0 }
 
 pub fn starting_sea(number: SeasonNumber) -> Sea {
   var rng = random.stream(number, 0)
@@ -26,7 +26,7 @@ pub fn starting_sea(number: SeasonNumber) -> Sea {
 }
 
 const first_kilos = 150.0
-const extra_kilos_per_party = 55.0
+const extra_kilos_per_party = 30.0
 
 // Each party has a stream of numbers to itself, so nothing that the player does can change it.
 pub fn party(number: SeasonNumber, party_number: Int) -> Party {
