@@ -1,20 +1,23 @@
-// What's written on the ice: each plate's size, and a mark on those that the seals would choose.
+// What's written on the ice: each plate's size, a mark on those that the seals would choose, and
+// the time that a resting seal has left.
 import browser
+import ../rules/colony { Berth }
 import ../rules/game { Game }
 import ../rules/plate { Plate }
 import ../rules/point { Point, point }
 import ../rules/seals { Seal }
+import ../rules/season { Season }
 import ./ice { Pose }
-import ./pen { Pen, stroke_path, trace_polygon }
+import ./pen { Pen, stroke_path, trace_line, trace_polygon }
 import ./swimmers
 
 const gold = "#ffc247"
 
 // `at` is the plate's position in the sea, and `guest` is the seal that would choose it.
-data Label { at: Int, text: Text, guest: Seal? }
+pub data Label { at: Int, text: Text, guest: Seal? }
 
 // A plate that's too small for anyone is left blank.
-fn labels_for(game: Game) -> List<Label> {
+pub fn labels_for(game: Game) -> List<Label> {
   lightest = game.party.seals.last() else return []
   places = game.places()
   var labels = List<Label>()
@@ -27,21 +30,74 @@ fn labels_for(game: Game) -> List<Label> {
   labels
 }
 
-pub fn draw(pen: Pen, game: Game, poses: [Pose], zoom: F64) {
-  // Whole sizes let the browser reuse a font while the camera zooms.
-  pen.font = "600 {max(11.0 / zoom, 11.0).round()}px system-ui, sans-serif"
+// Any free plate that would bear a pup may be wanted later, so they all have numbers.
+pub fn season_labels(season: Season) -> List<Label> {
+  (prospects, taken) = (season.prospects(), season.colony.taken())
+  var labels = List<Label>()
+  for at, plate in season.sea.plates {
+    if plate.kilos() < Seal.pup.kilos or taken.has(plate.id) { continue }
+    var label = Label { at, text: "{plate.kilos()}", guest: none }
+    for turn, fate in prospects {
+      if fate is :resting(berth) and berth.plate == plate.id {
+        label = Label { at, text: label.text + snug_mark(berth), guest: season.party.seals[turn] }
+      }
+    }
+
+    labels.push(label)
+  }
+
+  labels
+}
+
+// The seconds that each resting seal has left.
+fn clocks_of(season: Season) -> List<Label> {
+  season.colony.guests.filter_map(guest => {
+    :resting(berth) = guest.fate else return none
+    text = "{season.seconds_of_rest(guest)} s" + snug_mark(berth)
+    Label { at: season.position_of(berth), text, guest: guest.seal }
+  })
+}
+
+fn snug_mark(berth: Berth) -> Str {
+  if berth.is_snug { " ×2" } else { "" }
+}
+
+// Returns the font's size. Whole sizes let the browser reuse a font while the camera zooms.
+fn choose_font(pen: Pen, zoom: F64) -> F64 {
+  size = max(11.0 / zoom, 11.0).round()
+  pen.font = "600 {size}px system-ui, sans-serif"
   pen.text_align = :center
   pen.text_baseline = :middle
-  for label in labels_for(game) {
+  size
+}
+
+// Each is on a dark tag, just below its seal.
+pub fn draw_clocks(pen: Pen, season: Season, poses: [Pose], zoom: F64) {
+  size = choose_font(pen, zoom)
+  for clock in clocks_of(season) {
+    seal = clock.guest else continue
+    spot = poses[clock.at].center + point(0.0, 44.0 * swimmers.size_of(seal) + 0.6 * size)
+    half = point(pen.measure_text(clock.text).width / 2.0 - 0.25 * size, 0.0)
+    trace_line(pen, [spot - half, spot + half])
+    stroke_path(pen, "#061a28", 1.3 * size, 0.85)
+    pen.global_alpha = 1.0
+    pen.fill_style = "#ffffff"
+    pen.fill_text(clock.text, spot.x, spot.y)
+  }
+}
+
+pub fn draw(pen: Pen, labels: [Label], plates: [Plate], poses: [Pose], zoom: F64) {
+  _ = choose_font(pen, zoom)
+  for label in labels {
     var spot = poses[label.at].center
     if label.guest is some(seal) {
       radius = 3.0 + 17.0 * swimmers.size_of(seal)
-      draw_ring(pen, game.sea.plates[label.at], spot)
+      draw_ring(pen, plates[label.at], spot)
       swimmers.draw_face(pen, seal, spot - point(0.0, 5.5), radius)
       spot += point(0.0, radius + 3.0)
     }
 
-    write(pen, label.text, spot, halo: game.sea.plates[label.at].strain)
+    write(pen, label.text, spot, halo: plates[label.at].strain)
   }
 }
 

@@ -1,3 +1,5 @@
+import ../rules/season { calm_sea, season_on }
+
 test "each plate that a seal would choose has that seal's face, and crumbs have no number" {
   labels = labels_for(Game.showcase())
   chosen = labels.filter_map(label => (label.at, try label.guest))
@@ -11,4 +13,26 @@ test "each plate that a seal would choose has that seal's face, and crumbs have 
 test "a plate's number is its size" {
   // The sheet is made to bear 2,600 kg, and the number is rounded down.
   expect labels_for(Game(:great_sheet)).map(label => label.text)[0] is "2599" | "2600"
+}
+
+test "in a season, only free plates have numbers and rings, and a snug place is marked" {
+  season = season_on(calm_sea([95, 136, 135, 30, 29]), [[:ringed]], next: [:ribbon, :ribbon])
+  expect season_labels(season) == [
+    Label { at: 1, text: "136", guest: :ribbon },
+    Label { at: 2, text: "135 ×2", guest: :ribbon },
+    Label { at: 3, text: "30", guest: none },
+  ]
+}
+
+test "two seals with one free pancake between them show one gold ring" {
+  season = season_on(calm_sea([95, 135]), [[:ringed]], next: [:ribbon, :ribbon])
+  expect season_labels(season) == [Label { at: 1, text: "135 ×2", guest: :ribbon }]
+}
+
+test "each resting seal shows its own seconds, rounded up" {
+  var season = season_on(calm_sea([40, 95]), [[:ringed]], next: [:pup])
+  for _ in 0..315 { _ = season.tick(false) }
+
+  season.call_in()
+  expect clocks_of(season).map(clock => (clock.at, clock.text)) == [(1, "35 s"), (0, "45 s ×2")]
 }

@@ -44,7 +44,7 @@ pub fn Scene.draw(self, pen: Pen, size: Point, game: Game, lag: F64) {
 
   for at, plate in plates { ice.draw_top(pen, plate, poses[at]) }
 
-  if game.stage != :arrived { labels.draw(pen, game, poses, @camera.zoom) }
+  if game.stage != :arrived { labels.draw(pen, labels.labels_for(game), plates, poses, @camera.zoom) }
   spray.draw_bonds(pen, game.sea)
   @spray.draw(pen)
   for seal in seals.filter(seal => seal.is_on_ice()) { swimmers.draw_on_ice(pen, seal) }

@@ -20,20 +20,29 @@ pub fn Swimmer.is_on_ice(self) -> Bool { @landing > 0.72 }
 
 // Where every seal is. `pack` is half the size of the ice, and `poses` has one pose for each plate.
 pub fn locate(game: Game, poses: [Pose], pack: Point, lag: F64) -> List<Swimmer> {
-  (places, phase) = (game.places(), game.sea.swell.after(lag).phase)
-  ring = pack * (1.0 + 0.14 * game.share_left()) + point(30.0, 26.0)
+  var swimmers =
+    circling(game.party.seals, pack, game.share_left(), game.sea.swell.after(lag).phase)
+  if game.stage != :arrived { return swimmers }
+
+  for turn, place in game.places() {
+    at = place else continue
+    waited = game.seconds_here() + lag - seconds_between_turns * F64(turn)
+    swimmers[turn].haul_out(poses[at].center, turn, waited)
+  }
+
+  swimmers
+}
+
+// A party in the water. `distance` is 1 as it sets out, and 0 as it arrives.
+pub fn circling(seals: [Seal], pack: Point, distance: F64, phase: F64) -> List<Swimmer> {
+  ring = pack * (1.0 + 0.14 * distance) + point(30.0, 26.0)
   var swimmers = List<Swimmer>(), angle = 0.9 + 0.04 * phase
-  for turn, seal in game.party.seals {
+  for turn, seal in seals {
     half_length = 0.21 * size_of(seal)
     angle -= half_length
-    var swimmer = on_ring(seal, ring * (1.0 + 0.07 * F64(turn % 2)), angle, phase + 2.3 * F64(turn))
-    if game.stage == :arrived and places[turn] is some(at) {
-      waited = game.seconds_here() + lag - seconds_between_turns * F64(turn)
-      bearing = pi / 2.0 + 2.4 * (noise(turn, 5) - 0.5)
-      swimmer.haul_out(poses[at].center, bearing, waited / seconds_to_land)
-    }
-
-    swimmers.push(swimmer)
+    swimmers.push(
+      on_ring(seal, ring * (1.0 + 0.07 * F64(turn % 2)), angle, phase + 2.3 * F64(turn))
+    )
     angle -= half_length
   }
 
@@ -46,12 +55,26 @@ fn on_ring(seal: Seal, ring: Point, angle: F64, beat: F64) -> Swimmer {
   Swimmer { seal, spot: toward(angle).times(ring), bearing, landing: 0.0, beat }
 }
 
-fn Swimmer.haul_out(edit self, plate: Point, resting_bearing: F64, progress: F64) {
+// Where it is this long after setting off for its plate. `turn` picks the way that it lies.
+pub fn Swimmer.haul_out(edit self, plate: Point, turn: Int, seconds: F64) {
+  (resting_bearing, progress) = (pi / 2.0 + 2.4 * (noise(turn, 5) - 0.5), seconds / seconds_to_land)
   course = plate - @spot
   inbound = turned_toward(@bearing, course.y.atan2(course.x), ease(5.0 * progress))
   @bearing = turned_toward(inbound, resting_bearing, ease(2.0 * progress - 1.6))
   @spot = @spot.mix(plate, ease(progress))
   @landing = progress.clamp(0.0, 1.0)
+}
+
+// Where it is this long after giving up.
+pub fn Swimmer.swim_off(edit self, seconds: F64) {
+  @bearing = turned_toward(@bearing, @spot.y.atan2(@spot.x), ease(seconds))
+  @spot = outward(@spot, seconds)
+  @landing = 0.0
+}
+
+// Whatever leaves goes straight out from the pack, ever faster.
+pub fn outward(spot: Point, seconds: F64) -> Point {
+  spot + toward(spot.y.atan2(spot.x)) * (30.0 * seconds * seconds)
 }
 
 fn turned_toward(from: F64, to: F64, share: F64) -> F64 {

@@ -1,7 +1,7 @@
 // One season in play: party after party on one sea, until too many seals are lost.
 import ./almanac { SeasonNumber }
-import ./colony { Colony, Fate, Floe }
-import ./sea { Event, Sea, ticks_per_second }
+import ./colony { Berth, Colony, Fate, Floe, Guest }
+import ./sea { Event, Sea, tick_seconds, ticks_per_second }
 import ./seals { Party }
 
 pub type Phase = waiting | playing | over
@@ -100,3 +100,21 @@ pub fn Season.score(self) -> Int { @colony.score(is_over: @phase() == :over) }
 
 // What the clock shows. It rounds up, as a level's does.
 pub fn Season.seconds_left(self) -> Int { @ticks_left.ceil_div(ticks_per_second) }
+
+pub fn Season.seconds_of_rest(self, guest: Guest) -> Int {
+  (guest.leaves_at - @now).ceil_div(ticks_per_second)
+}
+
+// How much of the party's journey is left, from 1 down to 0.
+pub fn Season.share_left(self) -> F64 { F64(@ticks_left) / F64(journey_ticks) }
+
+// How long ago it began, not counting pauses.
+pub fn Season.seconds(self) -> F64 { F64(@now + @ticks_over) * tick_seconds }
+
+// How long ago it ended.
+pub fn Season.seconds_over(self) -> F64 { F64(@ticks_over) * tick_seconds }
+
+// Where a seal's plate is in the sea's list.
+pub fn Season.position_of(self, berth: Berth) -> Int {
+  @sea.plates.find_where(plate => plate.id == berth.plate) else panic("a seal's plate is missing")
+}
