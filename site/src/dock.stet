@@ -1,7 +1,8 @@
 // The controls along the bottom, which change with the stage of the game.
 import icons { Icon }
 import ./play
-import ./rules/advice { advice }
+import ./rules/game { Game }
+import ./rules/levels { Level }
 import ./words
 
 // A player who's still tapping as the seals arrive mustn't press a button that they haven't seen.
@@ -9,17 +10,25 @@ const seconds_before_verdict = 2.5
 
 pub view Dock() {
   <footer>
-    match play.game.stage {
-      :waiting => <Briefing/>
-      :approaching => <Helm/>
-      :arrived => if play.game.seconds_here() >= seconds_before_verdict { <Verdict/> }
+    match play.phase {
+      :waiting => match play.session {
+        :level(game) => <Briefing level={game.level}/>
+        :season(_) => {}
+      }
+      :playing => <Helm/>
+      :over => if play.session.seconds_over() >= seconds_before_verdict {
+        match play.session {
+          :level(game) => <Verdict game={game}/>
+          :season(_) => {}
+        }
+      }
     }
   </footer>
 }
 
-view Briefing() {
+view Briefing(level: Level) {
   <section class="notice">
-    <p>{words.briefing(play.game.level)}</p>
+    <p>{words.briefing(level)}</p>
 
     // A button only clicks when Space comes up, but someone who holds it expects a swell at once.
     <button
@@ -34,8 +43,8 @@ view Briefing() {
 }
 
 view Helm() {
-  live can_call = play.game.has_room_for_all()
-  var hint = words.hint(advice(play.game))
+  live can_call = play.session.has_room_for_all()
+  var hint = words.hint(play.session.advice())
 
   // Advice can change at every tick, which would be too fast to read. But it has to keep up with
   // the button that calls the seals in.
@@ -43,7 +52,7 @@ view Helm() {
     restart on @can_call
 
     loop {
-      @hint = words.hint(advice(play.game))
+      @hint = words.hint(play.session.advice())
       await sleep(400ms)
     }
   }
@@ -65,7 +74,7 @@ view Helm() {
 }
 
 view SwellButton() {
-  live swell = play.game.sea.swell
+  live swell = play.session.sea().swell
 
   <button
     class="swell"
@@ -91,13 +100,13 @@ view SwellButton() {
   </button>
 }
 
-view Verdict() {
-  live stars = play.game.stars().count()
-  live level = play.game.level
+view Verdict(game: Game) {
+  live stars = game.stars().count()
+  live level = game.level
 
   <section class="notice">
     <div role="status">
-      <h2>{words.verdict(play.game)}</h2>
+      <h2>{words.verdict(game)}</h2>
       <StarRow count={@stars}/>
     </div>
     <div class="buttons">

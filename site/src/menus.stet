@@ -31,7 +31,7 @@ pub fn run(id: Action) {
   match id {
     :call_in => play.call_in()
     :pause => if play.overlay == :pause { play.resume() } else { play.pause() }
-    :restart => if not play.is_title { play.open(play.game.level) }
+    :restart => if not play.is_title { play.start_over() }
     :mute => sound.toggle()
     :levels => play.show(:levels)
     :help => play.show(:help)
@@ -40,7 +40,7 @@ pub fn run(id: Action) {
 
 pub view Toolbar() {
   <nav aria-label="Game">
-    if play.game.stage == :approaching {
+    if play.phase == :playing {
       <Tool label="Pause" keys="P" on.click={run(:pause)}><Icon name={icons.pause}/></Tool>
     }
     if not play.is_title {

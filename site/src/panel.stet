@@ -2,43 +2,48 @@
 import icons { Icon }
 import ./drawing/seal_art
 import ./play
-import ./rules/game { fine_roundness, seconds_to_spare }
+import ./rules/game { Game, fine_roundness, seconds_to_spare }
 import ./rules/levels { Level }
 import ./rules/seals { Seal }
 
 pub view Panel() {
-  live level = play.game.level
-
   <aside aria-label="The party">
-    <header>
-      <small>"Level {@level.number()} of {Level.all.size}"</small>
-      <h1>{@level.title}</h1>
-    </header>
-    <Countdown/>
-    <Guests/>
-    <Goals/>
+    match play.session {
+      :level(game) => <LevelPanel game={game}/>
+      :season(_) => {}
+    }
   </aside>
 }
 
-view Countdown() {
-  live seconds = play.game.seconds_left()
-  live has_arrived = play.game.stage == :arrived
+view LevelPanel(game: Game) {
+  <header>
+    <small>"Level {game.level.number()} of {Level.all.size}"</small>
+    <h1>{game.level.title}</h1>
+  </header>
+  <Countdown seconds={game.seconds_left()} total={game.level.seconds} ending="The seals are here"/>
+  <Guests game={game}/>
+  <Goals game={game}/>
+}
 
-  <div class="countdown" class.late={@seconds <= 10 and not @has_arrived}>
+// `ending` takes the clock's place once the play is over.
+view Countdown(seconds: Int, total: Int, ending: Str) {
+  live is_over = play.phase == :over
+
+  <div class="countdown" class.late={seconds <= 10 and not @is_over}>
     <p role="timer">
-      if @has_arrived { "The seals are here" } else { "Seals arrive in " <b>"{@seconds} s"</b> }
+      if @is_over { {ending} } else { "Seals arrive in " <b>"{seconds} s"</b> }
     </p>
-    <div class="track"><div style.width="{100 * @seconds / play.game.level.seconds}%"></div></div>
+    <div class="track"><div style.width="{100 * seconds / total}%"></div></div>
   </div>
 }
 
-view Guests() {
+view Guests(game: Game) {
   // The size of the plate that each seal would choose.
-  live sizes = play.game.places().map(place => place.map(at => play.game.sea.plates[at].kilos()))
-  live unplaced = if play.game.stage == :arrived { "left swimming" } else { "no place yet" }
+  live sizes = game.places().map(place => place.map(at => game.sea.plates[at].kilos()))
+  live unplaced = if game.stage == :arrived { "left swimming" } else { "no place yet" }
 
   <ol class="guests" aria-label="Seals, in the order that they choose">
-    for turn, seal in play.game.party.seals key turn {
+    for turn, seal in game.party.seals key turn {
       <li class.placed={@sizes[turn] is not none}>
         <Portrait seal={seal}/>
         <span class="name">{seal.title}</span>
@@ -65,9 +70,9 @@ view Portrait(seal: Seal) {
   </svg>
 }
 
-view Goals() {
-  live stars = play.game.stars()
-  live least = play.game.least_roundness().map(percent)
+view Goals(game: Game) {
+  live stars = game.stars()
+  live least = game.least_roundness().map(percent)
 
   <ul class="goals" aria-label="Stars">
     <Goal is_won={@stars.all_rest}>"A place for every seal"</Goal>

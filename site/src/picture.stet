@@ -12,7 +12,7 @@ const longest_frame_ms = 260.0
 pub view Picture() {
   <canvas
     role="img"
-    aria-label="A cold sea with {play.game.sea.plates.size.with_noun("plate", "plates")} of ice"
+    aria-label="A cold sea with {play.session.sea().plates.size.with_noun("plate", "plates")} of ice"
     on.pointerdown={play.press_pointer(event)}
     on.pointermove={}
     on.pointerup={play.release(:pointer(event.id))}
@@ -25,18 +25,18 @@ pub view Picture() {
 fn animate(canvas: HTMLCanvasElement) {
   pen = canvas.get_context("2d") else return
   var last_frame = await Window.next_frame()
-  var scene = Scene(open_frame(), play.game), attempt = play.attempt
+  var scene = Scene(open_frame(), play.session), attempt = play.attempt
   loop {
     now = await Window.next_frame()
     seconds = (now - last_frame).clamp(0.0, longest_frame_ms) / 1000.0
     last_frame = now
     if attempt != play.attempt {
-      (scene, attempt) = (Scene(open_frame(), play.game), play.attempt)
+      (scene, attempt) = (Scene(open_frame(), play.session), play.attempt)
     }
 
     events = play.advance(seconds)
-    scene.advance(open_frame(), play.game, events, seconds)
-    scene.draw(pen, fit_to_screen(canvas, pen), play.game, play.lag)
+    scene.advance(open_frame(), play.session, events, seconds, play.lag)
+    scene.draw(pen, fit_to_screen(canvas, pen), play.session, play.lag)
   }
 }
 

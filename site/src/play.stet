@@ -4,6 +4,7 @@ import ./rules/game { Game }
 import ./rules/levels { Level }
 import ./rules/progress { Progress }
 import ./rules/sea { Event, tick_seconds }
+import ./rules/session { Session }
 import ./sound
 
 // Several things may hold the swell up at once, and it only falls when the last lets go.
@@ -13,7 +14,7 @@ pub type Hold = key(name: Text) | pointer(id: Int)
 pub type Overlay = pause | levels | help
 
 pub live progress = storage.slot("progress", Progress {})
-pub var game = Game.showcase()
+pub var session = Session.level(Game.showcase())
 pub var overlay: Overlay? = none
 var holds = List<Hold>()
 
@@ -24,29 +25,37 @@ pub var attempt = 0
 pub var lag = 0.0
 
 pub live is_title = @attempt == 0
-live is_running = @game.stage == :approaching and @overlay is none
+pub live phase = @session.phase()
+live is_running = @phase == :playing and @overlay is none
 pub live is_raised = @is_running and not @holds.is_empty()
 
-pub fn open(level: Level) {
+pub fn open(level: Level) { start(:level(Game(level))) }
+
+pub fn start_over() {
+  if @session is :level(game) { open(game.level) }
+}
+
+fn start(take fresh: Session) {
   sound.wake()
-  @game = Game(level)
+  @session = fresh
   @overlay = none
   @holds.clear()
   @attempt += 1
 }
 
-pub fn begin() { @game.begin() }
+pub fn begin() { @session.begin() }
 
 pub fn call_in() {
   if not @is_running { return }
-  @game.call_in()
+  @session.call_in()
   greet_arrivals()
 }
 
 fn greet_arrivals() {
-  if @game.stage != :arrived { return }
-  sound.play_arrival(@game.places().count(place => place is not none))
-  (level, stars) = (@game.level, @game.stars().count())
+  :level(game) = @session else return
+  if game.stage != :arrived { return }
+  sound.play_arrival(game.places().count(place => place is not none))
+  (level, stars) = (game.level, game.stars().count())
   @progress.change(saved => saved.record(level, stars))
 }
 
@@ -85,13 +94,14 @@ pub fn advance(seconds: F64) -> List<Event> {
   was_running = @is_running
   @lag += seconds
   while @lag >= tick_seconds {
-    events.append(@game.tick(@is_raised))
+    events.append(@session.tick(@is_raised))
     @lag -= tick_seconds
   }
 
   for event in events { sound.play(event) }
 
-  sound.play_surf(0.06 + @game.sea.swell.height * (0.7 + 0.24 * @game.sea.swell.phase.cos()))
+  swell = @session.sea().swell
+  sound.play_surf(0.06 + swell.height * (0.7 + 0.24 * swell.phase.cos()))
   if was_running { greet_arrivals() }
   events
 }

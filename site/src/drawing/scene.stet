@@ -1,10 +1,11 @@
 // The whole picture, and what it remembers from one frame to the next.
 import browser
-import ../rules/game { Game }
 import ../rules/point { Point, origin }
-import ../rules/sea { Event }
+import ../rules/sea { Event, Sea }
+import ../rules/session { Session }
 import ./camera { Camera, Frame }
-import ./ice
+import ./herd { Herd }
+import ./ice { Pose }
 import ./labels
 import ./pen { Pen }
 import ./sky { sky_over }
@@ -12,42 +13,79 @@ import ./spray { Spray }
 import ./swimmers
 import ./water
 
-pub type Scene { camera: Camera, spray: Spray }
+pub type Scene { camera: Camera, spray: Spray, herd: Herd }
 
-pub fn Scene.new(frame: Frame, game: Game) -> Scene {
-  Scene { camera: Camera.fitting(frame, game.sea.plates), spray: Spray() }
+pub fn Scene.new(frame: Frame, session: Session) -> Scene {
+  Scene { camera: Camera.fitting(frame, session.sea().plates), spray: Spray(), herd: Herd() }
 }
 
-pub fn Scene.advance(edit self, frame: Frame, game: Game, events: [Event], seconds: F64) {
+pub fn Scene.advance(
+  edit self,
+  frame: Frame,
+  session: Session,
+  events: [Event],
+  seconds: F64,
+  lag: F64,
+) {
   @spray.advance(seconds)
   for event in events { @spray.add(event) }
 
-  @camera.follow(frame, game.sea.plates, seconds)
+  @camera.follow(frame, session.sea().plates, seconds)
+  if session is :season(season) {
+    @herd.follow(season, poses_of(season.sea, lag), @camera.pack, lag)
+  }
+}
+
+fn poses_of(sea: Sea, lag: F64) -> List<Pose> {
+  swell = sea.swell.after(lag)
+  sea.plates.map(plate => ice.pose_of(plate, swell, lag))
 }
 
 // `size` is the canvas's size in CSS pixels, and `lag` is the time since the game's last tick.
-pub fn Scene.draw(self, pen: Pen, size: Point, game: Game, lag: F64) {
+pub fn Scene.draw(self, pen: Pen, size: Point, session: Session, lag: F64) {
   pen.save()
   pen.translate(@camera.center.x, @camera.center.y)
   pen.scale(@camera.zoom, @camera.zoom)
   pen.line_join = :round
   pen.line_cap = :round
 
-  (plates, swell) = (game.sea.plates, game.sea.swell.after(lag))
-  poses = plates.map(plate => ice.pose_of(plate, swell, lag))
+  (plates, swell) = (session.sea().plates, session.sea().swell.after(lag))
+  poses = poses_of(session.sea(), lag)
   bounds = water.Bounds { low: @camera.to_sea(origin), high: @camera.to_sea(size) }
-  water.draw(pen, bounds, swell, sky_over(game.level))
-  seals = swimmers.locate(game, poses, @camera.pack, lag)
+  water.draw(pen, bounds, swell, sky_over(session))
+  seals = match session {
+    :level(game) => swimmers.locate(game, poses, @camera.pack, lag)
+    :season(_) => @herd.swimmers()
+  }
+
   for seal in seals.filter(seal => not seal.is_on_ice()) { swimmers.draw_in_water(pen, seal) }
 
   for at, plate in plates { ice.draw_underside(pen, plate, poses[at]) }
 
   for at, plate in plates { ice.draw_top(pen, plate, poses[at]) }
 
-  if game.stage != :arrived { labels.draw(pen, labels.labels_for(game), plates, poses, @camera.zoom) }
-  spray.draw_bonds(pen, game.sea)
+  is_over = session.phase() == :over
+  if not is_over {
+    written = match session {
+      :level(game) => labels.labels_for(game)
+      :season(season) => labels.season_labels(season)
+    }
+
+    labels.draw(pen, written, plates, poses, @camera.zoom)
+  }
+
+  spray.draw_bonds(pen, session.sea())
   @spray.draw(pen)
+  for drifter in @herd.drifters {
+    ice.draw_underside(pen, drifter.plate, drifter.pose)
+    ice.draw_top(pen, drifter.plate, drifter.pose)
+  }
+
   for seal in seals.filter(seal => seal.is_on_ice()) { swimmers.draw_on_ice(pen, seal) }
+
+  if session is :season(season) and not is_over {
+    labels.draw_clocks(pen, season, poses, @camera.zoom)
+  }
 
   pen.restore()
 }

@@ -1,5 +1,6 @@
-// The light that each level is played in.
+// The light that each level and season is played in.
 import ../rules/levels { Level }
+import ../rules/session { Session }
 
 // `glow` is the red, green and blue of the sky's reflection.
 pub table Sky | shallow: Str | deep: Str | glow: Str     | glint: Str | crest: Str {
@@ -9,7 +10,14 @@ pub table Sky | shallow: Str | deep: Str | glow: Str     | glint: Str | crest: S
   night       | "#0b3550"    | "#030b1c" | "40 225 160"  | "#b6ffdf"  | "#7fe6d2"
 }
 
-pub table sky_over(level: Level) -> Sky {
+pub fn sky_over(session: Session) -> Sky {
+  match session {
+    :level(game) => sky_for(game.level)
+    :season(season) => Sky.all[season.number % Sky.all.size]
+  }
+}
+
+table sky_for(level: Level) -> Sky {
   :first_ice or :from_nothing   => :morning
   :mothers or :steep_seas       => :noon
   :great_sheet or :old_whiskers => :dusk

@@ -194,9 +194,8 @@ fn expect_calm(changes: Changes, before: Sea, after: Sea, events: [Event], taken
   }
 
   for ids, bond in after.bonds {
-    expect free.count(
-      plate => [ids.0, ids.1].has(plate.id) and is_on(plate.outline, bond.spot)
-    ) == 2
+    expect free.count(plate => [ids.0, ids.1].has(plate.id) and is_on(plate.outline, bond.spot))
+      == 2
   }
 
   // Either nothing is gone, or two plates have become one.

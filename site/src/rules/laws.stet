@@ -70,7 +70,9 @@ spec fn is_join(first: Plate, second: Plate, now: Plate) -> Bool {
 
 // A join ends both its plates, so none with one of these ids has been in one.
 pub spec fn are_still_there(ids: [Int], was: [Plate], now: [Plate]) -> Bool {
-  every plate in was { not ids.has(plate.id) or any same in now { same.id == plate.id } }
+  every plate in was {
+    not ids.has(plate.id) or any same in now { same.id == plate.id }
+  }
 }
 
 // In a swell, plates drift, then knock, and then snap.
