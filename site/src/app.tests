@@ -1,6 +1,6 @@
 import test_tabs { BrowserTab, becomes_true, css, role, wait }
 import ./visits {
-  begin_level, expect_readable, first_level, is_raised, open_level, seconds_left, swell_button,
+  begin_level, expect_controls_fit, expect_readable, first_level, is_raised, open_level, seconds_left, swell_button,
   visit, win,
 }
 
@@ -164,22 +164,6 @@ test "the last level's weights and the swell's caption can be read on the smalle
   for (width, height) in [(320, 568), (360, 640), (440, 800), (441, 800), (568, 320)] {
     tab.resize(width, height)
     expect_readable(tab)
-  }
-}
-
-// Tries windows from the smallest phone's up, on both sides of each size where the styles change.
-fn expect_controls_fit(tab: BrowserTab) {
-  for width in [320, 360, 568, 667, 760, 761, 900] {
-    for height in [320, 375, 480, 481, 568, 601, 1000] {
-      if max(width, height) < 568 { continue }
-      tab.resize(width, height)
-      (panel, toolbar) = (tab.bounding_box(css("aside")), tab.bounding_box(css("nav")))
-      for box in tab.bounding_boxes(css("footer :is(section, p, h2, button)")) {
-        expect box.x >= 0.0 and box.x + box.width <= F64(width)
-        expect box.y >= 0.0 and box.y + box.height <= F64(height)
-        expect not box.overlaps(panel) and not box.overlaps(toolbar)
-      }
-    }
   }
 }
 

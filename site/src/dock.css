@@ -29,6 +29,16 @@ footer > * { pointer-events: auto; }
 .notice h2 { margin: 0 0 0.2rem; font: 1.35rem/1.2 var(--serif); letter-spacing: 0; }
 .notice button { flex: none; }
 .notice:has(.buttons) { flex-wrap: wrap; }
+.notice.season { flex-flow: column nowrap; gap: 0.5rem; text-align: center; }
+.season form { display: flex; gap: 0.6rem; align-items: center; margin: 0; }
+.season label { display: flex; gap: 0.6rem; align-items: center; margin: 0; line-height: 1.1; text-align: right; }
+.season input { flex: none; width: 4.6rem; font-size: 16px; text-align: center; user-select: text; -webkit-user-select: text; }
+.season small { font-size: 0.85rem; }
+.season .buttons button { padding-inline: 0.6rem; }
+.refusal { min-height: 1lh; color: var(--coral); }
+.losses { display: grid; gap: 0.2rem; max-height: 38vh; margin: 0; padding: 0; overflow-y: auto; color: var(--dim); font-size: 0.86rem; line-height: 1.25; text-align: left; list-style: none; }
+.losses li { margin: 0; }
+.losses b { color: white; }
 @keyframes rise { from { opacity: 0; } }
 
 .hint { margin: 0; padding: 0.25rem 0.9rem; text-align: center; background: var(--glass); border-radius: 1rem; pointer-events: none; }
@@ -79,6 +89,7 @@ footer > * { pointer-events: auto; }
 @media (max-height: 480px) {
   footer { height: 5.4rem; gap: 0.25rem; padding-bottom: 0.4rem; }
   .notice { padding: 0.5rem 0.9rem; }
+  .notice.season { gap: 0.3rem; margin-right: 3.2rem; padding-inline: 0.5rem; }
   .notice p, .hint { font-size: 0.85rem; }
   .swell, .call { height: 3.2rem; }
   .swell b { font-size: 1rem; line-height: 1.1; }

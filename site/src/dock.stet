@@ -1,8 +1,10 @@
 // The controls along the bottom, which change with the stage of the game.
 import icons { Icon }
 import ./play
+import ./rules/almanac { last_season }
 import ./rules/game { Game }
 import ./rules/levels { Level }
+import ./rules/season { Season }
 import ./words
 
 // A player who's still tapping as the seals arrive mustn't press a button that they haven't seen.
@@ -13,13 +15,13 @@ pub view Dock() {
     match play.phase {
       :waiting => match play.session {
         :level(game) => <Briefing level={game.level}/>
-        :season(_) => {}
+        :season(_) => <SeasonBriefing/>
       }
       :playing => <Helm/>
       :over => if play.session.seconds_over() >= seconds_before_verdict {
         match play.session {
           :level(game) => <Verdict game={game}/>
-          :season(_) => {}
+          :season(season) => <SeasonResult season={season}/>
         }
       }
     }
@@ -29,27 +31,53 @@ pub view Dock() {
 view Briefing(level: Level) {
   <section class="notice">
     <p>{words.briefing(level)}</p>
-
-    // A button only clicks when Space comes up, but someone who holds it expects a swell at once.
-    <button
-      class="primary"
-      autofocus
-      on.click={play.begin()}
-      on.keydown.space={if not event.repeat { play.begin() }}
-    >
-      "Begin"
-    </button>
+    <BeginButton/>
   </section>
+}
+
+view SeasonBriefing() {
+  <section class="notice season">
+    <p>{words.season_briefing}</p>
+    <form novalidate on.submit={play.begin()}>
+      <label>
+        "Season number"
+        <input
+          inputmode="numeric"
+          autocomplete="off"
+          aria-invalid={play.is_number_refused}
+          value={play.typed_number}
+          on.input={play.retype_number(value)}
+        />
+      </label>
+      <BeginButton/>
+    </form>
+    <small class="refusal" role="alert">
+      if play.is_number_refused { "Type a whole number from 1 to {last_season}." }
+    </small>
+  </section>
+}
+
+// A button only clicks when Space comes up, but someone who holds it expects a swell at once.
+view BeginButton() {
+  <button
+    class="primary"
+    autofocus
+    on.click={play.begin()}
+    on.keydown.space={if not event.repeat { play.begin() }}
+  >
+    "Begin"
+  </button>
 }
 
 view Helm() {
   live can_call = play.session.has_room_for_all()
+  live party_number = play.session.party_number()
   var hint = words.hint(play.session.advice())
 
   // Advice can change at every tick, which would be too fast to read. But it has to keep up with
-  // the button that calls the seals in.
+  // the button that calls the seals in, and with who's coming.
   task renew_hint {
-    restart on @can_call
+    restart on @can_call, @party_number
 
     loop {
       @hint = words.hint(play.session.advice())
@@ -117,6 +145,26 @@ view Verdict(game: Game) {
         <button on.click={play.show(:levels)}>"All levels"</button>
         <button class="primary" autofocus on.click={play.open(@level)}>"Play again"</button>
       }
+    </div>
+  </section>
+}
+
+view SeasonResult(season: Season) {
+  <section class="notice season">
+    <div role="status">
+      <h2>"You scored {season.score()}"</h2>
+      <p>"The season ended at party {season.party_number}."</p>
+    </div>
+    <ul class="losses" aria-label="Seals lost" tabindex="0">
+      for at, guest in season.colony.guests key at {
+        if guest.fate is :lost(loss) {
+          <li><b>"{guest.seal.title}, party {guest.party}:"</b> " {words.loss(loss)}"</li>
+        }
+      }
+    </ul>
+    <div class="buttons">
+      <button on.click={play.start_over()}>"Same season"</button>
+      <button class="primary" autofocus on.click={play.open_new_season()}>"New season"</button>
     </div>
   </section>
 }

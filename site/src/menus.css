@@ -9,6 +9,9 @@ h2:focus { outline: none; }
 .levels li { margin: 0; }
 .levels button { justify-content: space-between; width: 100%; height: 3.1rem; padding-inline: 0.9rem; border-radius: 0.7rem; }
 
+.season { display: flex; gap: 0.9rem; align-items: center; color: var(--dim); }
+.season button { flex: none; height: 3.1rem; border-radius: 0.7rem; }
+
 .help { display: grid; gap: 0.5rem; padding: 0; color: #c6dfe9; list-style: none; }
 .help li { margin: 0; }
 .help b { color: white; }

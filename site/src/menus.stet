@@ -16,7 +16,7 @@ var listener = shortcuts.Listener()
 const commands: List<Command<Action>> = [
   Command { id: :call_in, label: "Call the seals in", keys: "c" },
   Command { id: :pause, label: "Pause or resume", keys: "p" },
-  Command { id: :restart, label: "Start the level over", keys: "r" },
+  Command { id: :restart, label: "Start over", keys: "r" },
   Command { id: :mute, label: "Sound on or off", keys: "m" },
   Command { id: :levels, label: "Levels", keys: "l" },
   Command { id: :help, label: "How to play", keys: "?" },
@@ -113,6 +113,10 @@ view Levels() {
         </li>
       }
     </ol>
+    <p class="season">
+      <button on.click={play.open_new_season()}>"Season"</button>
+      <span>"Party after party on one sea, for a score."</span>
+    </p>
     <footer><button on.click={play.resume()}>"Close"</button></footer>
   </Menu>
 }

@@ -48,6 +48,18 @@ li { margin: 0; }
 .placed .portrait { background: #3b9ab8; border-color: var(--gold); }
 .placed .place { color: var(--gold); }
 
+.snug { padding: 0.1rem 0.3rem; color: #2b1c00; font-size: 0.72rem; font-weight: 700; line-height: 1; background: var(--gold); border-radius: 1rem; }
+.guests .snug { grid-area: place; place-self: start end; }
+
+.tally { display: flex; gap: 1rem; justify-content: space-between; padding-top: 0.6rem; color: var(--dim); border-top: var(--edge); }
+.tally p { margin: 0; }
+.tally b { color: white; font-size: 1.15em; font-variant-numeric: tabular-nums; }
+
+.resters { gap: 0.1rem; color: var(--dim); font-size: 0.86rem; }
+.resters:empty { display: none; }
+.resters li { display: flex; gap: 0.4rem; align-items: center; }
+.rest { margin-left: auto; color: white; font-variant-numeric: tabular-nums; }
+
 .goals { padding-top: 0.9rem; color: var(--dim); font-size: 0.86rem; border-top: var(--edge); }
 .goals li { display: flex; gap: 0.5rem; align-items: center; }
 .goals small { font-size: 0.75rem; }
@@ -62,7 +74,7 @@ li { margin: 0; }
   .portrait { width: 1.9rem; height: 1.9rem; }
 }
 
-/* On a small screen, the party is just its faces and weights. */
+/* On a small screen, the party is just its faces and weights, and only the sea shows who's resting. */
 @media (max-width: 760px) and (orientation: portrait), (max-height: 600px) {
   aside { gap: 0.5rem; padding: 0.6rem 0.8rem; }
   h1 { font-size: 1.15rem; }
@@ -70,7 +82,9 @@ li { margin: 0; }
   .guests li { grid-template: "face" "weight" / 100%; gap: 0.1rem; justify-items: center; }
   .portrait { box-sizing: border-box; width: 100%; max-width: 2.3rem; height: auto; }
   .weight { font-size: 0.62rem; white-space: nowrap; }
-  .name, .place { position: absolute; width: 1px; height: 1px; overflow: hidden; clip-path: inset(50%); }
+  .guests .snug { grid-area: face; margin: -0.2rem -0.15rem 0 0; }
+  .tally { padding-top: 0.3rem; font-size: 0.86rem; }
+  .name, .place, .resters { position: absolute; width: 1px; height: 1px; overflow: hidden; clip-path: inset(50%); }
   .goals { gap: 0.1rem 0.8rem; padding-top: 0.4rem; font-size: 0.75rem; }
   .goals li { gap: 0.25rem; }
 }

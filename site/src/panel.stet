@@ -1,16 +1,17 @@
-// The side panel: the level, its clock, the party and the stars to play for.
+// The side panel: the level or the season, its clock, the party, and the stars or the score.
 import icons { Icon }
 import ./drawing/seal_art
 import ./play
 import ./rules/game { Game, fine_roundness, seconds_to_spare }
 import ./rules/levels { Level }
-import ./rules/seals { Seal }
+import ./rules/seals { Party, Seal }
+import ./rules/season { Season, losses_to_end, seconds_between_parties }
 
 pub view Panel() {
   <aside aria-label="The party">
     match play.session {
       :level(game) => <LevelPanel game={game}/>
-      :season(_) => {}
+      :season(season) => <SeasonPanel season={season}/>
     }
   </aside>
 }
@@ -21,8 +22,31 @@ view LevelPanel(game: Game) {
     <h1>{game.level.title}</h1>
   </header>
   <Countdown seconds={game.seconds_left()} total={game.level.seconds} ending="The seals are here"/>
-  <Guests game={game}/>
+  <Guests party={game.party} places={level_places(game)}/>
   <Goals game={game}/>
+}
+
+view SeasonPanel(season: Season) {
+  <header>
+    <small>"Season {season.number}"</small>
+    <h1>"Party {season.party_number}"</h1>
+  </header>
+  <Countdown
+    seconds={season.seconds_left()}
+    total={seconds_between_parties}
+    ending="The season is over"
+  />
+  if play.phase != :over {
+    <Guests party={season.party} places={season_places(season)}/>
+  }
+  <div class="tally">
+    <p>"Score " <b>"{season.score()}"</b></p>
+    <p>
+      "Seals lost " <b>"{season.colony.lost_count()}"</b>
+      if play.phase != :over { " of {losses_to_end}" }
+    </p>
+  </div>
+  <Resters season={season}/>
 }
 
 // `ending` takes the clock's place once the play is over.
@@ -37,23 +61,55 @@ view Countdown(seconds: Int, total: Int, ending: Str) {
   </div>
 }
 
-view Guests(game: Game) {
-  // The size of the plate that each seal would choose.
-  live sizes = game.places().map(place => place.map(at => game.sea.plates[at].kilos()))
-  live unplaced = if game.stage == :arrived { "left swimming" } else { "no place yet" }
+// `kilos` is the size of the plate that a seal would choose.
+data Place { kilos: Int, is_snug: Bool = false }
+
+fn level_places(game: Game) -> List<Place?> {
+  game.places().map(place => Place { kilos: game.sea.plates[try place].kilos() })
+}
+
+fn season_places(season: Season) -> List<Place?> {
+  season.prospects().map(fate => {
+    :resting(berth) = fate else return none
+    Place { kilos: season.sea.plates[season.position_of(berth)].kilos(), is_snug: berth.is_snug }
+  })
+}
+
+view Guests(party: Party, places: [Place?]) {
+  live unplaced = if play.phase == :over { "left swimming" } else { "no place yet" }
 
   <ol class="guests" aria-label="Seals, in the order that they choose">
-    for turn, seal in game.party.seals key turn {
-      <li class.placed={@sizes[turn] is not none}>
+    for turn, seal in party.seals key turn {
+      <li class.placed={places[turn] is not none}>
         <Portrait seal={seal}/>
         <span class="name">{seal.title}</span>
         <span class="weight">"{seal.kilos} kg"</span>
         <span class="place">
-          if @sizes[turn] is some(kilos) { "{kilos} kg pancake" } else { {@unplaced} }
+          if places[turn] is some(place) { "{place.kilos} kg pancake" } else { {@unplaced} }
         </span>
+        if places[turn]?.is_snug == true { <SnugMark/> }
       </li>
     }
   </ol>
+}
+
+view SnugMark() {
+  <span class="snug" role="img" aria-label="Snug, scores double">"×2"</span>
+}
+
+view Resters(season: Season) {
+  <ul class="resters" aria-label="Resting seals">
+    for at, guest in season.colony.guests key at {
+      :resting(berth) = guest.fate else continue
+      <li>
+        <span class="kind">{guest.seal.title}</span>
+        if berth.is_snug { <SnugMark/> }
+        <span class="rest">
+          if play.phase == :over { "resting" } else { "{season.seconds_of_rest(guest)} s left" }
+        </span>
+      </li>
+    }
+  </ul>
 }
 
 view Portrait(seal: Seal) {

@@ -1,9 +1,11 @@
 // The game that's on the page, and the player's hold on it.
 import storage
+import ./rules/almanac { SeasonNumber, last_season, parse_number }
 import ./rules/game { Game }
 import ./rules/levels { Level }
 import ./rules/progress { Progress }
 import ./rules/sea { Event, tick_seconds }
+import ./rules/season { Season }
 import ./rules/session { Session }
 import ./sound
 
@@ -18,8 +20,15 @@ pub var session = Session.level(Game.showcase())
 pub var overlay: Overlay? = none
 var holds = List<Hold>()
 
-// How many times a level has been opened.
+// How many times a level or a season has been opened.
 pub var attempt = 0
+
+// What's in the briefing's field. The season has the last number there that wasn't refused.
+pub var typed_number = ""
+pub live is_number_refused = @session is :season(_) and parse_number(@typed_number) is none
+
+// How many of a season's seals have had their chime.
+var greeted = 0
 
 // The seconds that have passed since the game's last tick.
 pub var lag = 0.0
@@ -31,8 +40,30 @@ pub live is_raised = @is_running and not @holds.is_empty()
 
 pub fn open(level: Level) { start(:level(Game(level))) }
 
+fn open_season(number: SeasonNumber) {
+  start(:season(Season(number)))
+  @typed_number = "{number}"
+  @greeted = 0
+}
+
+// It's never the season that's already open.
+pub fn open_new_season() {
+  var number = 1 + Random.below(last_season)
+  if @session is :season(season) and season.number == number { number = number % last_season + 1 }
+  open_season(number)
+}
+
+pub fn retype_number(text: Str) {
+  if @phase != :waiting { return }
+  @typed_number = text
+  if parse_number(text) is some(number) { @session = :season(Season(number)) }
+}
+
 pub fn start_over() {
-  if @session is :level(game) { open(game.level) }
+  match @session {
+    :level(game) => open(game.level)
+    :season(season) => open_season(season.number)
+  }
 }
 
 fn start(take fresh: Session) {
@@ -43,7 +74,9 @@ fn start(take fresh: Session) {
   @attempt += 1
 }
 
-pub fn begin() { @session.begin() }
+pub fn begin() {
+  if not @is_number_refused { @session.begin() }
+}
 
 pub fn call_in() {
   if not @is_running { return }
@@ -52,7 +85,18 @@ pub fn call_in() {
 }
 
 fn greet_arrivals() {
-  :level(game) = @session else return
+  match @session {
+    :level(game) => greet_party(game)
+    :season(season) => greet_newcomers(season)
+  }
+}
+
+fn greet_newcomers(season: Season) {
+  sound.play_arrival(season.colony.guests[@greeted..].count(guest => guest.fate is :resting(_)))
+  @greeted = season.colony.guests.size
+}
+
+fn greet_party(game: Game) {
   if game.stage != :arrived { return }
   sound.play_arrival(game.places().count(place => place is not none))
   (level, stars) = (game.level, game.stars().count())
@@ -77,7 +121,7 @@ pub fn press(hold: Hold) {
   if @is_running and not @holds.has(hold) { @holds.push(hold) }
 }
 
-// A press on the sea also begins a level that's waiting.
+// A press on the sea also begins a game that's waiting.
 pub fn press_pointer(event: PointerEvent) {
   if event.button != 0 { return }
   begin()
@@ -90,6 +134,12 @@ pub fn release(hold: Hold) { @holds.retain(other => other != hold) }
 pub fn advance(seconds: F64) -> List<Event> {
   var events = List<Event>()
   if @overlay is not none { return events }
+
+  // A season's sea stands still until it begins.
+  if @session is :season(_) and @phase == :waiting {
+    @lag = 0.0
+    return events
+  }
 
   was_running = @is_running
   @lag += seconds

@@ -12,7 +12,7 @@ p { margin: 0; color: #c6dfe9; font-size: 1.05rem; line-height: 1.5; }
 b { color: white; }
 .lead { color: white; font: italic 1.4rem/1.3 var(--serif); }
 .buttons { display: flex; flex-wrap: wrap; gap: 0.6rem; margin-top: 0.5rem; text-shadow: none; }
-.buttons button { min-width: 8rem; height: 3rem; font-size: 1.05rem; }
+.buttons button { min-width: 6rem; height: 3rem; font-size: 1.05rem; }
 small { color: var(--gold); }
 
 @media (max-width: 760px) and (orientation: portrait) {

@@ -19,6 +19,7 @@ pub view Title(on.help) {
       <button class="primary" autofocus on.click={play.open(@level)}>
         if @stars == 0 { "Play" } else { "Play level {@level.number()}" }
       </button>
+      <button on.click={play.open_new_season()}>"Season"</button>
       <button on.click={on.help()}>"How to play"</button>
     </div>
     if @stars > 0 { <small>"{@stars} of {3 * Level.all.size} stars"</small> }

@@ -66,3 +66,33 @@ pub fn expect_readable(tab: BrowserTab) {
   expect tab.bounding_boxes(css(".swell :is(b, small)")).all(words => is_inside(words, button))
   expect not tab.overflows_horizontally(css(".swell"))
 }
+
+pub const number_field = "Season number"
+
+pub fn open_season(tab: BrowserTab, number: Int) {
+  tab.click("Season")
+  tab.type(number_field, "{number}")
+}
+
+pub fn begin_season(number: Int) -> BrowserTab {
+  tab = visit()
+  open_season(tab, number)
+  tab.click("Begin")
+  tab
+}
+
+// Tries windows from the smallest phone's up, on both sides of each size where the styles change.
+pub fn expect_controls_fit(tab: BrowserTab) {
+  for width in [320, 360, 568, 667, 760, 761, 900] {
+    for height in [320, 375, 480, 481, 568, 601, 1000] {
+      if max(width, height) < 568 { continue }
+      tab.resize(width, height)
+      (panel, toolbar) = (tab.bounding_box(css("aside")), tab.bounding_box(css("nav")))
+      for box in tab.bounding_boxes(css("footer :is(section, p, h2, button)")) {
+        expect box.x >= 0.0 and box.x + box.width <= F64(width)
+        expect box.y >= 0.0 and box.y + box.height <= F64(height)
+        expect not box.overlaps(panel) and not box.overlaps(toolbar)
+      }
+    }
+  }
+}

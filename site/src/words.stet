@@ -1,5 +1,6 @@
-// The sentences that the page says about levels, advice and results.
+// The sentences that the page says about levels, seasons, advice and results.
 import ./rules/advice { Advice }
+import ./rules/colony { Loss }
 import ./rules/game { Game }
 import ./rules/levels { Level }
 
@@ -12,6 +13,17 @@ pub table briefing(level: Level) -> Str {
   :hard_frost   => "Tonight plates freeze together over twice as fast. Don't leave your pancakes lying still."
   :steep_seas   => "Steep waves snap narrower plates, and the guests are heavy. Keep a light touch."
   :whole_colony => "Everyone is coming. Grow the big plates first, and round them gently."
+}
+
+pub const season_briefing =
+  "A party arrives every 40 seconds. Each seal rests for 45, floats away on "
+    + "its plate, and scores its kilos. A snug place, up to 1½ times its weight, scores ×2. "
+    + "A seal with no place is lost, and three lost end the season. "
+    + "Its number fixes the ice and the parties."
+
+pub table loss(why: Loss) -> Str {
+  :too_small    => "no free plate was large enough."
+  :not_pancakes => "the free plates that were large enough weren't pancakes."
 }
 
 pub fn hint(advice: Advice) -> Text {

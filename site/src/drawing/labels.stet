@@ -1,7 +1,6 @@
 // What's written on the ice: each plate's size, a mark on those that the seals would choose, and
 // the time that a resting seal has left.
 import browser
-import ../rules/colony { Berth }
 import ../rules/game { Game }
 import ../rules/plate { Plate }
 import ../rules/point { Point, point }
@@ -14,7 +13,7 @@ import ./swimmers
 const gold = "#ffc247"
 
 // `at` is the plate's position in the sea, and `guest` is the seal that would choose it.
-pub data Label { at: Int, text: Text, guest: Seal? }
+pub data Label { at: Int, text: Text, guest: Seal?, is_snug: Bool = false }
 
 // A plate that's too small for anyone is left blank.
 pub fn labels_for(game: Game) -> List<Label> {
@@ -39,7 +38,7 @@ pub fn season_labels(season: Season) -> List<Label> {
     var label = Label { at, text: "{plate.kilos()}", guest: none }
     for turn, fate in prospects {
       if fate is :resting(berth) and berth.plate == plate.id {
-        label = Label { at, text: label.text + snug_mark(berth), guest: season.party.seals[turn] }
+        label = Label { ..label, guest: season.party.seals[turn], is_snug: berth.is_snug }
       }
     }
 
@@ -53,13 +52,9 @@ pub fn season_labels(season: Season) -> List<Label> {
 fn clocks_of(season: Season) -> List<Label> {
   season.colony.guests.filter_map(guest => {
     :resting(berth) = guest.fate else return none
-    text = "{season.seconds_of_rest(guest)} s" + snug_mark(berth)
+    text = "{season.seconds_of_rest(guest)} s"
     Label { at: season.position_of(berth), text, guest: guest.seal }
   })
-}
-
-fn snug_mark(berth: Berth) -> Str {
-  if berth.is_snug { " ×2" } else { "" }
 }
 
 // Returns the font's size. Whole sizes let the browser reuse a font while the camera zooms.
@@ -77,23 +72,37 @@ pub fn draw_clocks(pen: Pen, season: Season, poses: [Pose], zoom: F64) {
   for clock in clocks_of(season) {
     seal = clock.guest else continue
     spot = poses[clock.at].center + point(0.0, 44.0 * swimmers.size_of(seal) + 0.6 * size)
-    half = point(pen.measure_text(clock.text).width / 2.0 - 0.25 * size, 0.0)
-    trace_line(pen, [spot - half, spot + half])
-    stroke_path(pen, "#061a28", 1.3 * size, 0.85)
-    pen.global_alpha = 1.0
-    pen.fill_style = "#ffffff"
-    pen.fill_text(clock.text, spot.x, spot.y)
+    draw_tag(pen, clock.text, spot, size, ground: "#061a28", ink: "#ffffff")
   }
 }
 
+fn draw_tag(pen: Pen, text: Str, spot: Point, size: F64, ground: Str, ink: Str) {
+  half = point(pen.measure_text(text).width / 2.0 - 0.35 * size, 0.0)
+  trace_line(pen, [spot - half, spot + half])
+  stroke_path(pen, ground, 1.2 * size)
+  pen.fill_style = ink
+  pen.fill_text(text, spot.x, spot.y)
+}
+
 pub fn draw(pen: Pen, labels: [Label], plates: [Plate], poses: [Pose], zoom: F64) {
-  _ = choose_font(pen, zoom)
+  size = choose_font(pen, zoom)
   for label in labels {
     var spot = poses[label.at].center
     if label.guest is some(seal) {
       radius = 3.0 + 17.0 * swimmers.size_of(seal)
       draw_ring(pen, plates[label.at], spot)
       swimmers.draw_face(pen, seal, spot - point(0.0, 5.5), radius)
+      if label.is_snug {
+        draw_tag(
+          pen,
+          "×2",
+          spot - point(0.0, radius + 4.0 + 0.6 * size),
+          size,
+          gold,
+          ink: "#2b1c00",
+        )
+      }
+
       spot += point(0.0, radius + 3.0)
     }
 

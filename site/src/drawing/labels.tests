@@ -19,14 +19,14 @@ test "in a season, only free plates have numbers and rings, and a snug place is 
   season = season_on(calm_sea([95, 136, 135, 30, 29]), [[:ringed]], next: [:ribbon, :ribbon])
   expect season_labels(season) == [
     Label { at: 1, text: "136", guest: :ribbon },
-    Label { at: 2, text: "135 ×2", guest: :ribbon },
+    Label { at: 2, text: "135", guest: :ribbon, is_snug: true },
     Label { at: 3, text: "30", guest: none },
   ]
 }
 
 test "two seals with one free pancake between them show one gold ring" {
   season = season_on(calm_sea([95, 135]), [[:ringed]], next: [:ribbon, :ribbon])
-  expect season_labels(season) == [Label { at: 1, text: "135 ×2", guest: :ribbon }]
+  expect season_labels(season) == [Label { at: 1, text: "135", guest: :ribbon, is_snug: true }]
 }
 
 test "each resting seal shows its own seconds, rounded up" {
@@ -34,5 +34,5 @@ test "each resting seal shows its own seconds, rounded up" {
   for _ in 0..315 { _ = season.tick(false) }
 
   season.call_in()
-  expect clocks_of(season).map(clock => (clock.at, clock.text)) == [(1, "35 s"), (0, "45 s ×2")]
+  expect clocks_of(season).map(clock => (clock.at, clock.text)) == [(1, "35 s"), (0, "45 s")]
 }

@@ -1,0 +1,176 @@
+// Seasons on the page. What it shows is compared with the same season, played apart from it.
+import test_tabs { BrowserTab, css, role, wait }
+import ./rules/almanac { SeasonNumber, parse_number }
+import ./rules/season { Season }
+import ./visits {
+  begin_season, expect_controls_fit, expect_readable, number_field, open_season, seconds_left,
+  swell_button, visit,
+}
+
+with test_tabs
+
+fn heading(tab: BrowserTab) -> List<Text> { tab.texts(css("aside header > *")) }
+
+fn tally(tab: BrowserTab) -> List<Text> { tab.texts(css(".tally p")) }
+
+test "the title and the list of levels each offer a season, with a random number" {
+  tab = visit()
+  tab.click("Season")
+  first = tab.value(number_field)
+  expect parse_number(first) is not none and heading(tab) == ["Season {first}", "Party 1"]
+  expect tally(tab) == ["Score 0", "Seals lost 0 of 3"] and tab.is_focused("Begin")
+
+  tab.click("Levels")
+  tab.click("Season")
+  expect tab.value(number_field) != first and tab.count(role(:dialog)) == 0
+}
+
+test "anything but a number from 1 to 9999 is refused, however the season is begun" {
+  set_time_limit(120s)
+
+  tab = visit()
+  open_season(tab, 42)
+  for text in ["0", "10000", "4.5", "abc", ""] {
+    tab.type(number_field, text)
+    tab.press("enter")
+    tab.click("Begin")
+    tab.press("space")
+    tab.finger_down(css("canvas"), 600.0, 100.0)
+    tab.finger_up()
+    expect tab.texts(role(:alert)) == ["Type a whole number from 1 to 9999."]
+    expect tab.is_visible("Begin") and not tab.is_visible(swell_button)
+  }
+
+  tab.type(number_field, "9999")
+  expect not tab.is_visible("Type a whole number from 1 to 9999.")
+  tab.press("enter")
+  wait(1.5s)
+  expect heading(tab)[0] == "Season 9999" and seconds_left(tab) == 39
+}
+
+test "typing in the number's field sets off no shortcut" {
+  tab = visit()
+  open_season(tab, 42)
+  for key in ["c", "p", "m", "l", "?", "r", "space"] { tab.press_in(number_field, key) }
+
+  expect tab.is_focused(number_field) and tab.is_visible("Mute") and tab.count(role(:dialog)) == 0
+}
+
+test "Start over keeps the number, and P pauses a season and resumes it" {
+  tab = begin_season(42)
+  wait(2.5s)
+  tab.press("p")
+  wait(5s)
+  tab.press("p")
+  expect seconds_left(tab) == 38
+  wait(2s)
+  expect seconds_left(tab) == 36
+  tab.click("Start over")
+  expect tab.value(number_field) == "42" and heading(tab)[0] == "Season 42"
+  expect seconds_left(tab) == 40
+}
+
+// These seconds of calm, and then of swell.
+pub fn played(number: SeasonNumber, calm: Int, swell: Int) -> Season {
+  var season = Season(number)
+  season.begin()
+  for tick in 0..30 * (calm + swell) { _ = season.tick(tick >= 30 * calm) }
+
+  season
+}
+
+fn rows_for(season: Season) -> List<Text> {
+  var free = season.sea.plates
+    .filter(it => it.is_pancake() and not season.colony.taken().has(it.id))
+    .map(plate => plate.kilos())
+    .sorted()
+  season.party.seals.map(seal => {
+    at = free.find_where(kilos => kilos >= seal.kilos) else return "no place yet"
+    "{free.remove(at)} kg pancake"
+  })
+}
+
+test "after a minute at the briefing and another's pause, the panel agrees with the rules" {
+  set_time_limit(300s)
+
+  tab = visit()
+  open_season(tab, 42)
+  wait(60s)
+  tab.click("Begin")
+  wait(12s)
+  tab.key_down("space")
+  wait(38s)
+  tab.press("p")
+  tab.key_up("space")
+  wait(60s)
+
+  // Two ringed seals and a pup came at 40 seconds, and all their places are snug.
+  expect heading(tab) == ["Season 42", "Party 2"] and seconds_left(tab) == 30
+  expect tab.texts(css(".kind")) == ["Ringed seal", "Ringed seal", "Pup"]
+  expect tab.texts(css(".rest")) == List.filled(3, "35 s left")
+  expect tab.count(css(".resters .snug")) == 3 and tally(tab) == ["Score 0", "Seals lost 0 of 3"]
+  expect tab.texts(css(".weight")) == ["90 kg", "60 kg", "30 kg"]
+  expect tab.texts(css(".place")) == rows_for(played(42, calm: 12, swell: 38))
+
+  tab.press("p")
+  tab.key_down("space")
+  wait(36s)
+  expect heading(tab)[1] == "Party 3" and tally(tab) == ["Score 300", "Seals lost 0 of 3"]
+  expect tab.texts(css(".place")) == rows_for(played(42, calm: 12, swell: 74))
+  expect tab.texts(css(".rest")) == List.filled(3, "39 s left")
+}
+
+test "the result gives the score and the party, names the lost, and offers the same season" {
+  set_time_limit(240s)
+
+  // Pups are the only seals that a swell alone makes places for.
+  tab = begin_season(42)
+  tab.key_down("space")
+  wait(41s)
+  expect tally(tab) == ["Score 0", "Seals lost 2 of 3"]
+  wait(42s)
+  tab.key_up("space")
+  expect tab.texts(css("footer [role=status] > *"))
+    == ["You scored 120", "The season ended at party 2."]
+  expect tab.texts(css(".losses li")) == [
+    "Ringed seal, party 1: no free plate was large enough.",
+    "Ringed seal, party 1: no free plate was large enough.",
+    "Ribbon seal, party 2: no free plate was large enough.",
+    "Ringed seal, party 2: no free plate was large enough.",
+  ]
+  expect tally(tab) == ["Score 120", "Seals lost 4"] and tab.stored(:local, "progress") is none
+
+  tab.click("Same season")
+  expect tab.value(number_field) == "42" and tally(tab) == ["Score 0", "Seals lost 0 of 3"]
+}
+
+test "a calm leaves plates that aren't pancakes, and the result offers a new season" {
+  set_time_limit(240s)
+
+  tab = begin_season(42)
+  wait(43s)
+  expect tab.texts(css(".losses li")) == ["Ringed seal", "Ringed seal", "Pup"].map(
+    name => "{name}, party 1: the free plates that were large enough weren't pancakes."
+  )
+  expect_controls_fit(tab)
+  tab.click("New season")
+  expect tab.value(number_field) != "42" and heading(tab)[1] == "Party 1"
+}
+
+test "a season's briefing and controls fit any window, and can be read at 320 pixels" {
+  set_time_limit(240s)
+
+  tab = visit()
+  open_season(tab, 298)
+  if each(false, true) {
+    tab.click("Begin")
+    tab.key_down("space")
+    wait(1s)
+    tab.resize(320, 568)
+    expect tab.count(css(".guests li")) == 5
+    expect_readable(tab)
+    expect not tab.overflows_horizontally(css("aside"))
+  }
+
+  expect_controls_fit(tab)
+}
