@@ -88,23 +88,38 @@ view Helm() {
   <p class="hint" role="status">{@hint}</p>
   <div class="buttons">
     <SwellButton/>
-
-    // A browser makes no click from a tap while another finger is down.
-    <button
-      class="call"
-      disabled={not @can_call}
-      on.click={play.call_in()}
-      on.pointerup={if event.touch and play.is_raised { play.call_in() }}
-    >
-      <Icon name={icons.megaphone}/>"Call them in"
-    </button>
+    <CallButton disabled={not @can_call}/>
   </div>
+}
+
+// A browser makes no click from a tap while another finger is down, so lifting has to call them in.
+// If a click does follow, it mustn't call in a season's next party too, and nor must a held Enter.
+view CallButton(...button) {
+  var has_called = false
+
+  fn call_in() {
+    play.call_in()
+    if play.phase == :playing { Window.focus("swell") }
+  }
+
+  <button
+    class="call"
+    on.pointerup={
+      @has_called = event.touch and play.is_raised
+      if @has_called { call_in() }
+    }
+    on.click={if not @has_called or event.click_count == 0 { call_in() }}
+    ...
+  >
+    <Icon name={icons.megaphone}/>"Call them in"
+  </button>
 }
 
 view SwellButton() {
   live swell = play.session.sea().swell
 
   <button
+    id="swell"
     class="swell"
     autofocus
     aria-label="Hold for swell"

@@ -3,8 +3,8 @@ import test_tabs { BrowserTab, css, role, wait }
 import ./rules/almanac { SeasonNumber, parse_number }
 import ./rules/season { Season }
 import ./visits {
-  begin_season, expect_controls_fit, expect_readable, number_field, open_season, seconds_left,
-  swell_button, visit,
+  begin_season, expect_controls_fit, expect_readable, is_raised, number_field, open_season,
+  seconds_left, swell_button, visit,
 }
 
 with test_tabs
@@ -173,4 +173,36 @@ test "a season's briefing and controls fit any window, and can be read at 320 pi
   }
 
   expect_controls_fit(tab)
+}
+
+test "one tap or one press calls in one party, and the swell can be held afterward" {
+  set_time_limit(240s)
+
+  // By now there are places for the first two parties.
+  tab = begin_season(42)
+  wait(12s)
+  tab.key_down("space")
+  wait(20s)
+  match each("a tap", "a second finger", "a held Enter") {
+    "a tap" => tab.tap("Call them in")
+    "a second finger" => {
+      tab.finger_down(swell_button, 20.0, 20.0)
+      tab.finger_down("Call them in", 20.0, 20.0, finger: 2)
+      tab.finger_up(finger: 2)
+      tab.finger_up()
+    }
+    else => {
+      tab.focus("Call them in")
+      tab.key_down("enter")
+      tab.key_repeat("enter")
+      tab.key_up("enter")
+    }
+  }
+
+  expect heading(tab)[1] == "Party 2" and seconds_left(tab) == 40 and tab.is_enabled("Call them in")
+  tab.key_up("space")
+  tab.click("Call them in")
+  expect heading(tab)[1] == "Party 3"
+  tab.key_down("space")
+  expect is_raised(tab)
 }
