@@ -35,7 +35,8 @@ footer > * { pointer-events: auto; }
 .season input { flex: none; width: 4.6rem; font-size: 16px; text-align: center; user-select: text; -webkit-user-select: text; }
 .season small { font-size: 0.85rem; }
 .season .buttons button { padding-inline: 0.6rem; }
-.refusal { min-height: 1lh; color: var(--coral); }
+.refusal { color: var(--coral); }
+.best { color: var(--gold); }
 .losses { display: grid; gap: 0.2rem; max-height: 38vh; margin: 0; padding: 0; overflow-y: auto; color: var(--dim); font-size: 0.86rem; line-height: 1.25; text-align: left; list-style: none; }
 .losses li { margin: 0; }
 .losses b { color: white; }

@@ -51,9 +51,13 @@ view SeasonBriefing() {
       </label>
       <BeginButton/>
     </form>
-    <small class="refusal" role="alert">
-      if play.is_number_refused { "Type a whole number from 1 to {last_season}." }
-    </small>
+    if play.is_number_refused {
+      <small class="refusal" role="alert">"Type a whole number from 1 to {last_season}."</small>
+    } else if play.best.value is some(best) {
+      <small class="best">"Best score: {best.points}, in season {best.season}"</small>
+    } else {
+      <small class="best">"No best score yet"</small>
+    }
   </section>
 }
 

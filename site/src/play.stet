@@ -1,6 +1,7 @@
 // The game that's on the page, and the player's hold on it.
 import storage
 import ./rules/almanac { SeasonNumber, last_season, parse_number }
+import ./rules/best { Score, better }
 import ./rules/game { Game }
 import ./rules/levels { Level }
 import ./rules/progress { Progress }
@@ -16,6 +17,7 @@ pub type Hold = key(name: Text) | pointer(id: Int)
 pub type Overlay = pause | levels | help
 
 pub live progress = storage.slot("progress", Progress {})
+pub live best = storage.slot<Score?>("best_season", none)
 pub var session = Session.level(Game.showcase())
 pub var overlay: Overlay? = none
 var holds = List<Hold>()
@@ -94,6 +96,9 @@ fn greet_arrivals() {
 fn greet_newcomers(season: Season) {
   sound.play_arrival(season.colony.guests[@greeted..].count(guest => guest.fate is :resting(_)))
   @greeted = season.colony.guests.size
+  if season.phase() != :over { return }
+  latest = Score { points: season.score(), season: season.number }
+  @best.change(saved => saved = better(saved, latest))
 }
 
 fn greet_party(game: Game) {

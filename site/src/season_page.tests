@@ -206,3 +206,47 @@ test "one tap or one press calls in one party, and the swell can be held afterwa
   tab.key_down("space")
   expect is_raised(tab)
 }
+
+const two_stars = `{"stars":{"first_ice":2}}`
+
+test "a finished season is the best after a reload only if it scored more, and earns no stars" {
+  set_time_limit(300s)
+
+  (saved, shown) = each(
+    (`{"points":119,"season":7}`, "Best score: 120, in season 42"),
+    (`{"points":120,"season":7}`, "Best score: 120, in season 7"),
+  )
+  tab = begin_season(42)
+  tab.store(:local, "progress", two_stars)
+  tab.store(:local, "best_season", saved)
+  tab.key_down("space")
+  wait(81s)
+  tab.reload()
+  expect tab.is_visible("2 of 24 stars") and tab.stored(:local, "progress") == two_stars
+  tab.click("Season")
+  expect tab.texts(css(".best")) == [shown]
+}
+
+test "a season that's started over isn't recorded, but the first that's finished is, even at 0" {
+  set_time_limit(240s)
+
+  tab = begin_season(42)
+  wait(3s)
+  tab.click("Start over")
+  expect tab.texts(css(".best")) == ["No best score yet"]
+  tab.click("Begin")
+  wait(41s)
+  tab.click("Start over")
+  expect tab.texts(css(".best")) == ["Best score: 0, in season 42"]
+}
+
+test "the stars still load when the saved score is damaged" {
+  tab = visit()
+  tab.store(:local, "progress", two_stars)
+  damaged = each(`{"points":6`, `{"points":-5,"season":7}`, `{"points":620,"season":0}`)
+  tab.store(:local, "best_season", damaged)
+  tab.reload()
+  expect tab.is_visible("2 of 24 stars")
+  tab.click("Season")
+  expect tab.texts(css(".best")) == ["No best score yet"]
+}
