@@ -1,7 +1,7 @@
 import test_tabs { BrowserTab, becomes_true, css, role, wait }
 import ./visits {
-  begin_level, expect_controls_fit, expect_readable, first_level, is_raised, open_level, seconds_left, swell_button,
-  visit, win,
+  begin_level, expect_controls_fit, expect_readable, first_level, is_raised, open_level,
+  seconds_left, swell_button, visit, win,
 }
 
 with test_tabs

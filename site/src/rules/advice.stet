@@ -18,6 +18,9 @@ pub fn advice(game: Game) -> Advice {
 // Those who are resting come first, and the party that's on its way can only have what's free.
 pub fn season_advice(season: Season) -> Advice {
   claim if result == :call_in { season.has_room_for_all() }
+  claim (result is :spare(_)) == any plate in season.sea.plates {
+    plate.strain > 0.0 and any guest in season.colony.guests { guest.plate() == plate.id }
+  }
 
   var free = List<Plate>()
   for plate in season.sea.plates {

@@ -37,7 +37,7 @@ pub type Sea {
 
   // The keys are the ids of the two plates.
   pub readonly bonds: Map<(Int, Int), Bond> = Map(),
-  next_id: Int,
+  pub readonly next_id: Int,
   rng: Rng,
 }
   // No plate is in the list twice, where two seals could each take it.
@@ -49,6 +49,14 @@ pub type Sea {
   claim every pub method except [send_off] {
     laws.is_tick(old self, self) or laws.have_only_drifted(old @plates, @plates)
   }
+
+  // No id is ever used again, so a plate that has gone never comes back.
+  claim every method {
+    @next_id >= old @next_id and every plate in @plates {
+      plate.id >= old @next_id or any was in old @plates { was.id == plate.id }
+    }
+  }
+
   claim every method { identical(@weather, old @weather) }
   claim every method except [tick, rest, float] { identical(@swell, old @swell) }
 
@@ -216,6 +224,13 @@ fn Sea.seed_plate(edit self) {
 // Returns a contact that has frozen solid. A bond is lost as soon as its plates part, or one of
 // them is taken.
 fn Sea.tighten_bonds(edit self, contacts: [Contact], taken: [Int]) -> Contact? {
+  claim identical(self, Sea { ..old self, bonds: @bonds })
+  claim if result is some(solid) {
+    (any contact in contacts { identical(contact, solid) })
+      and not taken.has(@plates[solid.first].id)
+      and not taken.has(@plates[solid.second].id)
+  }
+
   var bonds = Map<(Int, Int), Bond>(), solid: Contact? = none
   for contact in contacts {
     (first, second) = (@plates[contact.first], @plates[contact.second])
@@ -243,6 +258,9 @@ fn seconds_to_join(first: Plate, second: Plate) -> F64 {
 fn Sea.join(edit self, contact: Contact) -> Bool {
   proved require contact.first < contact.second
   claim laws.have_only_joined(old @plates, @plates)
+  claim every at, plate in old @plates {
+    at == contact.first or at == contact.second or any same in @plates { same.id == plate.id }
+  }
 
   both = joined(@plates[contact.first], @plates[contact.second], @next_id) else return false
   @plates[contact.first] = both

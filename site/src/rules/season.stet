@@ -1,6 +1,8 @@
 // One season in play: party after party on one sea, until too many seals are lost.
 import ./almanac { SeasonNumber }
 import ./colony { Berth, Colony, Fate, Floe, Guest }
+import ./customs
+import ./laws
 import ./sea { Event, Sea, tick_seconds, ticks_per_second }
 import ./seals { Party }
 
@@ -33,12 +35,43 @@ pub type Season {
     }
   }
 
+  // A plate that has floated away is never in the sea again, where a later seal could be offered
+  // it.
+  claim every guest in @colony.guests {
+    if guest.fate is :floated(berth) {
+      berth.plate < @sea.next_id and every plate in @sea.plates { plate.id != berth.plate }
+    }
+  }
+
+  // Nobody overstays, and the party that's on its way goes by the two numbers alone.
+  claim every guest in @colony.guests { guest.plate() is none or guest.leaves_at > @now }
+  claim @party_number >= 1 and @party == almanac.party(@number, @party_number)
+
+  claim every method {
+    @number == old @number and customs.have_only_moved_on(old @colony.guests, @colony.guests)
+  }
+
+  // Only a tick changes the sea or a seal's rest.
+  claim every method except [tick] { identical(@sea, old @sea) and @now == old @now }
+
+  // Once it's over, no seal's fate changes, and nor does the score.
+  claim every pub method {
+    if old @phase() == :over {
+      @phase() == :over
+        and @colony == old @colony
+        and @score() == old @score()
+        and @party_number == old @party_number
+    }
+  }
+
 pub fn Season.new(number: SeasonNumber) -> Season {
   sea = almanac.starting_sea(number)
   Season { number, sea, colony: Colony(), party: almanac.party(number, 1) }
 }
 
 pub fn Season.phase(self) -> Phase {
+  claim (result == :over) == (@has_begun and @colony.guests.count(it => it.fate is :lost(_)) >= 3)
+
   if not @has_begun { return :waiting }
   if @colony.lost_count() < losses_to_end { :playing } else { :over }
 }
@@ -47,6 +80,26 @@ pub fn Season.begin(edit self) { @has_begun = true }
 
 // Nothing moves at the briefing, or the ice would depend on how long that was open.
 pub fn Season.tick(edit self, is_raised: Bool) -> List<Event> {
+  claim if old @phase() == :waiting { identical(self, old self) }
+  claim if old @phase() == :over { laws.have_only_drifted(old @sea.plates, @sea.plates) }
+  claim if old @phase() == :playing {
+    @now == old @now + 1
+      and customs.is_ice_tick(old self, self)
+      and laws.follows_the_hold(old @sea.swell, @sea.swell, is_raised)
+  }
+
+  claim if old @phase() == :playing { customs.is_seal_tick(old self, self) }
+
+  // The next party's clock starts in the tick that one arrives.
+  claim if @phase() == :playing {
+    (@party_number, @ticks_left)
+      == if old @ticks_left == 1 {
+        (old @party_number + 1, 40 * 30)
+      } else {
+        (old @party_number, old @ticks_left - 1)
+      }
+  }
+
   if @phase() == :waiting { return [] }
   if @phase() == :over {
     @ticks_over += 1
@@ -65,7 +118,7 @@ pub fn Season.tick(edit self, is_raised: Bool) -> List<Event> {
   events
 }
 
-fn floes_of(sea: Sea) -> List<Floe> {
+pub fn floes_of(sea: Sea) -> List<Floe> {
   sea.plates.map(plate => Floe { id: plate.id, raft: plate.as_raft() })
 }
 
@@ -84,6 +137,13 @@ fn Season.with_party(self) -> Colony {
 
 // What would become of each seal of the party if it arrived now.
 pub fn Season.prospects(self) -> List<Fate> {
+  claim result.size == @party.seals.size
+  claim every fate in result {
+    every guest in @colony.guests {
+      if fate is :resting(berth) { guest.plate() != berth.plate }
+    }
+  }
+
   @with_party().guests[@colony.guests.size..].map(guest => guest.fate)
 }
 
@@ -91,12 +151,40 @@ pub fn Season.has_room_for_all(self) -> Bool { @prospects().all(fate => fate is 
 
 // The party can be called in early, but only if nobody would be lost.
 pub fn Season.call_in(edit self) {
+  claim if old @phase() == :playing and old @has_room_for_all() {
+    @party_number == old @party_number + 1
+      and @ticks_left == 40 * 30
+      and customs.have_arrived(
+        old @colony.guests,
+        @colony.guests,
+        old @party.seals,
+        old @party_number,
+        @now,
+      )
+      and customs.have_chosen(old @colony.guests, @colony.guests, floes_of(@sea))
+  } else {
+    identical(self, old self)
+  }
+
+  // Calling never costs a seal its place.
+  claim every at, guest in @colony.guests {
+    if at < old @colony.guests.size {
+      guest == (old @colony.guests)[at]
+    } else {
+      guest.plate() is not none
+    }
+  }
+
   if @phase() != :playing or not @has_room_for_all() { return }
   @colony = @with_party()
   @await_next_party()
 }
 
-pub fn Season.score(self) -> Int { @colony.score(is_over: @phase() == :over) }
+pub fn Season.score(self) -> Int {
+  claim result == customs.score_of(@colony.guests, @phase() == :over)
+
+  @colony.score(is_over: @phase() == :over)
+}
 
 // What the clock shows. It rounds up, as a level's does.
 pub fn Season.seconds_left(self) -> Int { @ticks_left.ceil_div(ticks_per_second) }
