@@ -103,20 +103,20 @@ view Pause() {
 view Levels() {
   <Menu aria-label="Choose a level">
     <h2>"Choose a level"</h2>
+    <p class="season">
+      <button on.click={play.open_new_season()}>"Season"</button>
+      <span>"Party after party on one sea, for a score."</span>
+    </p>
     <ol class="levels">
       for level in Level.all {
         <li>
-          <button on.click={play.open(level)}>
+          <button autofocus={level == :first_ice} on.click={play.open(level)}>
             <span>"{level.number()}. {level.title}"</span>
             <StarRow count={play.progress.value.best(level)}/>
           </button>
         </li>
       }
     </ol>
-    <p class="season">
-      <button on.click={play.open_new_season()}>"Season"</button>
-      <span>"Party after party on one sea, for a score."</span>
-    </p>
     <footer><button on.click={play.resume()}>"Close"</button></footer>
   </Menu>
 }
