@@ -5,7 +5,8 @@ import ./rules/game { Game }
 import ./rules/levels { Level }
 import ./rules/plate { Plate }
 import ./rules/sea { ticks_per_second }
-import ./visits { begin_level, first_level }
+import ./rules/season
+import ./visits { begin_level, begin_season, first_level }
 
 with test_tabs
 
@@ -21,9 +22,13 @@ fn played(level: Level, calm: Int, swell: Int) -> Game {
 }
 
 fn color_over(tab: BrowserTab, game: Game, spot: Point) -> TestColor {
+  color_among(tab, game.sea.plates, spot)
+}
+
+fn color_among(tab: BrowserTab, plates: [Plate], spot: Point) -> TestColor {
   box = tab.bounding_box(css("#pool"))
   size = point(box.width, box.height)
-  camera = Camera.fitting(Frame { center: point(box.x, box.y) + size / 2.0, size }, game.sea.plates)
+  camera = Camera.fitting(Frame { center: point(box.x, box.y) + size / 2.0, size }, plates)
   pixel = camera.center + spot * camera.zoom
   tab.color_at(css("canvas"), pixel.x, pixel.y)
 }
@@ -158,5 +163,41 @@ test "during play, a mixed party's places have their own seals' faces" {
     plate = chosen[turn] else continue
     brow = ice.pose_of(plate, game.sea.swell, 0.0).center - point(0.0, 9.5)
     expect is_like(color_over(tab, game, brow), guest.head)
+  }
+}
+
+test "in a season, each seal lies on its own plate, and gold rings go round free ones" {
+  set_time_limit(240s)
+
+  tab = begin_season(42)
+  wait(12s)
+  tab.key_down("space")
+  wait(33s)
+  tab.press("p")
+  wait(12s)
+  game = season.played(42, calm: 12, swell: 33)
+
+  // A seal takes a moment to reach its plate, so none may have just slipped.
+  expect game.colony == season.played(42, calm: 12, swell: 31).colony
+  (plates, swell) = (game.sea.plates, game.sea.swell)
+  guests = [ringed, ringed, pup]
+  expect game.colony.guests.map(guest => guest.seal.kilos) == guests.map(guest => guest.kilos)
+
+  for plate in plates {
+    center = ice.pose_of(plate, swell, 0.0).center
+    resting = game.colony.guests.find_where(guest => guest.plate() == plate.id)
+    if resting is some(at) {
+      expect is_like(color_among(tab, plates, center), guests[at].fur)
+    }
+
+    corners = plate.outline.corners
+    golden = [0, 1, 2].count(third => {
+      corner = corners[third * corners.size / 3]
+      color = color_among(tab, plates, center + corner - plate.outline.center)
+      color.r > color.b + 60
+    })
+
+    is_chosen = game.prospects().any(fate => fate is :resting(berth) and berth.plate == plate.id)
+    expect (golden >= 2) == is_chosen and not (is_chosen and resting is not none)
   }
 }

@@ -1,7 +1,7 @@
 // Seasons on the page. What it shows is compared with the same season, played apart from it.
 import test_tabs { BrowserTab, css, role, wait }
-import ./rules/almanac { SeasonNumber, parse_number }
-import ./rules/season { Season }
+import ./rules/almanac { parse_number }
+import ./rules/season { Season, played }
 import ./visits {
   begin_season, expect_controls_fit, expect_readable, is_raised, number_field, open_season,
   seconds_left, swell_button, visit,
@@ -68,15 +68,6 @@ test "Start over keeps the number, and P pauses a season and resumes it" {
   tab.click("Start over")
   expect tab.value(number_field) == "42" and heading(tab)[0] == "Season 42"
   expect seconds_left(tab) == 40
-}
-
-// These seconds of calm, and then of swell.
-pub fn played(number: SeasonNumber, calm: Int, swell: Int) -> Season {
-  var season = Season(number)
-  season.begin()
-  for tick in 0..30 * (calm + swell) { _ = season.tick(tick >= 30 * calm) }
-
-  season
 }
 
 fn rows_for(season: Season) -> List<Text> {
@@ -205,6 +196,35 @@ test "one tap or one press calls in one party, and the swell can be held afterwa
   expect heading(tab)[1] == "Party 3"
   tab.key_down("space")
   expect is_raised(tab)
+}
+
+// Does as the hint says, twice a second, until it starts with these words or the season ends.
+fn follow_the_hint(tab: BrowserTab, until: Str) -> Text? {
+  loop {
+    hint = copy try tab.texts(css(".hint")).first()
+    if hint.starts_with(until) { return hint }
+    if hint.contains("Call them in") { tab.press("c") }
+    if hint.contains("Hold the swell") != is_raised(tab) {
+      if is_raised(tab) { tab.key_up("space") } else { tab.key_down("space") }
+    }
+
+    wait(500ms)
+  }
+}
+
+test "the hint warns when the plate under a seal is cracking" {
+  set_time_limit(240s)
+
+  expect follow_the_hint(begin_season(3), until: "The plate under")
+    == "The plate under a ribbon seal is cracking. Let go for a moment!"
+}
+
+test "typing and pressing things at random breaks nothing in a season" {
+  set_time_limit(120s)
+
+  tab = visit()
+  tab.click("Season")
+  tab.run_random_steps(40)
 }
 
 const two_stars = `{"stars":{"first_ice":2}}`

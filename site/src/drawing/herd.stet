@@ -47,6 +47,9 @@ pub fn Herd.follow(edit self, season: Season, poses: [Pose], pack: Point, lag: F
         position = season.position_of(berth)
         move.plate = season.sea.plates[position]
         swimmer.haul_out(poses[position].center, at, seconds)
+
+        // One that has slipped scrambles over the ice, since under it, it would seem to be gone.
+        if move.from.is_on_ice() { swimmer.landing = 0.75 + 0.25 * swimmer.landing }
       }
       :floated(_) => if seconds < seconds_in_sight and move.plate is some(plate) {
         swimmer.spot = outward(plate.outline.center, seconds)

@@ -37,7 +37,11 @@ test "a seal that slips moves to its new plate, and one that's lost swims away" 
   var herd = Herd()
   herd.watch(edit season, 2)
   season = with_sea(season, sea_of(weather, season.sea.plates + pancakes([20, 21, 22, 150])[3..]))
-  herd.watch(edit season, 8, is_raised: true)
+  for _ in 0..8 {
+    herd.watch(edit season, 1, is_raised: true)
+    expect herd.swimmers().count(it => it.is_on_ice()) == season.colony.taken().size
+  }
+
   [first, second] = herd.swimmers() else panic("there aren't two seals")
   (moved, lost) = if first.is_on_ice() { (first, second) } else { (second, first) }
   expect is_lying_on(moved, season.sea.plates[2]) and not lost.is_on_ice()

@@ -174,18 +174,18 @@ test "a slip can end the season, and the party that was on its way never arrives
   expect season.party_number == 2 and season.colony.guests.size == 3
 }
 
-fn played(number: SeasonNumber, ticks_at_briefing: Int, seconds_of_calm: Int) -> Season {
+// These seconds of calm, and then of swell.
+pub fn played(number: SeasonNumber, calm: Int, swell: Int, at_briefing: Int = 0) -> Season {
   var season = Season(number)
-  season.run(ticks_at_briefing, is_raised: true)
-  season.call_in()
+  season.run(at_briefing * second, is_raised: true)
   season.begin()
-  season.run(seconds_of_calm * second)
-  season.run((90 - seconds_of_calm) * second, is_raised: true)
+  season.run(calm * second)
+  season.run(swell * second, is_raised: true)
   season
 }
 
 test "a minute at the briefing changes nothing, and other presses bring the same parties" {
-  (prompt, late, other) = (played(42, 0, 12), played(42, 60 * second, 12), played(42, 0, 5))
+  (prompt, late, other) = (played(42, 12, 78), played(42, 12, 78, at_briefing: 60), played(42, 5, 85))
   expect prompt.score() > 0 and late.score() == prompt.score()
   expect late.sea.plates == prompt.sea.plates and late.colony == prompt.colony
   expect other.sea.plates != prompt.sea.plates
