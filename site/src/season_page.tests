@@ -119,8 +119,15 @@ test "the result gives the score and the party, names the lost, and offers the s
   tab.key_down("space")
   wait(41s)
   expect tally(tab) == ["Score 0", "Seals lost 2 of 3"]
+  tab.key_down("enter")
   wait(42s)
-  tab.key_up("space")
+
+  // The keys that were holding the swell mustn't skip the result.
+  for key in ["space", "enter"] {
+    tab.key_repeat(key)
+    tab.key_up(key)
+  }
+
   expect tab.texts(css("footer [role=status] > *"))
     == ["You scored 120", "The season ended at party 2."]
   expect tab.texts(css(".losses li")) == [
