@@ -64,6 +64,7 @@ view SeasonBriefing() {
 // A button only clicks when Space comes up, but someone who holds it expects a swell at once.
 view BeginButton() {
   <button
+    type="button"
     class="primary"
     autofocus
     on.click={play.begin()}
@@ -97,10 +98,11 @@ view Helm() {
 }
 
 // A browser makes no click from a tap while another finger is down, so lifting has to call them in.
-// If a click does follow, it mustn't call in a season's next party too, and nor must a held Enter.
+// If a click does follow, it mustn't call in a season's next party too.
 view CallButton(...button) {
   var has_called = false
 
+  // A season goes on, and this button may now be disabled, so the swell's gets the focus back.
   fn call_in() {
     play.call_in()
     if play.phase == :playing { Window.focus("swell") }
