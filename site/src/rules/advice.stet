@@ -22,18 +22,19 @@ pub fn season_advice(season: Season) -> Advice {
     plate.strain > 0.0 and any guest in season.colony.guests { guest.plate() == plate.id }
   }
 
-  var free = List<Plate>()
-  for plate in season.sea.plates {
-    match season.colony.guests.first_where(guest => guest.plate() == plate.id) {
-      some(guest) => if plate.strain > 0.0 { return :spare(guest.seal) }
-      none => free.push(plate)
-    }
+  cracking = season.sea.plates.filter(plate => plate.strain > 0.0)
+  for guest in season.colony.guests {
+    if cracking.any(plate => guest.plate() == plate.id) { return :spare(guest.seal) }
   }
 
+  taken = season.colony.taken()
+  free = season.sea.plates.filter(plate => not taken.has(plate.id))
   advice_for(season.party, free, season.has_room_for_all())
 }
 
 fn advice_for(party: Party, plates: [Plate], has_room_for_all: Bool) -> Advice {
+  claim result is not :spare(_) and (result != :call_in or has_room_for_all)
+
   hopes = seat(party, plates.map(once_rounded))
   for turn, hope in hopes {
     if hope is some(at) and is_at_risk(plates[at], party.seals[turn]) { return :ease_off }

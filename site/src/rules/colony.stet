@@ -4,7 +4,7 @@ import ./sea { ticks_per_second }
 import ./seals { Seal }
 import ./seating { Raft, smallest_free }
 
-pub const seconds_of_rest = 45
+const seconds_of_rest = 45
 
 // A plate's id, and what it would bear.
 pub data Floe { id: Int, raft: Raft }
@@ -69,7 +69,7 @@ pub fn Colony.see_off(edit self, now: Int) -> List<Int> {
   plates
 }
 
-pub fn Guest.is_slipping(self, floes: [Floe]) -> Bool {
+fn Guest.is_slipping(self, floes: [Floe]) -> Bool {
   plate = @plate() else return false
   not floes.any(floe => floe.id == plate and floe.raft.can_bear(@seal))
 }

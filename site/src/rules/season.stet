@@ -130,6 +130,9 @@ fn Season.await_next_party(edit self) {
 
 // The colony as it would be if the party arrived now.
 fn Season.with_party(self) -> Colony {
+  claim customs.have_arrived(@colony.guests, result.guests, @party.seals, @party_number, @now)
+  claim customs.have_chosen(@colony.guests, result.guests, floes_of(@sea))
+
   var colony = @colony
   colony.settle(floes_of(@sea), @party.seals, @party_number, @now)
   colony
@@ -147,7 +150,13 @@ pub fn Season.prospects(self) -> List<Fate> {
   @with_party().guests[@colony.guests.size..].map(guest => guest.fate)
 }
 
-pub fn Season.has_room_for_all(self) -> Bool { @prospects().all(fate => fate is :resting(_)) }
+pub fn Season.has_room_for_all(self) -> Bool {
+  claim result == every at, guest in @with_party().guests {
+    at < @colony.guests.size or guest.fate is not :lost(_)
+  }
+
+  @prospects().all(fate => fate is :resting(_))
+}
 
 // The party can be called in early, but only if nobody would be lost.
 pub fn Season.call_in(edit self) {

@@ -185,7 +185,8 @@ pub fn played(number: SeasonNumber, calm: Int, swell: Int, at_briefing: Int = 0)
 }
 
 test "a minute at the briefing changes nothing, and other presses bring the same parties" {
-  (prompt, late, other) = (played(42, 12, 78), played(42, 12, 78, at_briefing: 60), played(42, 5, 85))
+  (prompt, late, other) =
+    (played(42, 12, 78), played(42, 12, 78, at_briefing: 60), played(42, 5, 85))
   expect prompt.score() > 0 and late.score() == prompt.score()
   expect late.sea.plates == prompt.sea.plates and late.colony == prompt.colony
   expect other.sea.plates != prompt.sea.plates
