@@ -27,14 +27,14 @@ best. P pauses and resumes, and `?` lists the other keys.
 
 A season is party after party on one sea, for a score. It earns no stars.
 
-- **Its number,** from 1 to 9999, fixes the starting ice and every party. The briefing shows a random
-  one, which you may retype, and refuses anything else. "Start over" keeps it.
-- **A party** has two to six seals. It arrives after 40 seconds, or when you call it in, and the next
-  one's clock starts at once. The first weighs about 150 kg, and later ones tend to be heavier. Gold
-  rings, hints and "Call them in" count only free plates.
+- **Its number,** from 1 to 9999, fixes the starting ice and every party. The briefing shows a
+  random one, which you may retype, and refuses anything else. "Start over" keeps it.
+- **A party** has two to six seals. It arrives after 40 seconds, or when you call it in, and the
+  next one's clock starts at once. The first weighs about 150 kg, and later ones tend to be heavier.
+  Gold rings, hints and "Call them in" count only free plates.
 - **A seal rests** for 45 seconds of play. Its plate joins no other, but still grows, takes knocks
-  and snaps. Then it floats away on that plate, which touches nothing from then on, and doesn't count
-  toward the ice limit.
+  and snaps. Then it floats away on that plate, which touches nothing from then on, and doesn't
+  count toward the ice limit.
 - **A seal slips off** in the tick in which its plate snaps or can no longer bear it. It chooses
   again, and keeps its leaving time. The hint warns when a taken plate is cracking.
 - **Within a tick,** seals whose time is up leave, and then the ice changes. Then all who slipped or
@@ -43,25 +43,51 @@ A season is party after party on one sea, for a score. It earns no stars.
   its shape. The result names each, and says whether no free plate was large enough, or those that
   were weren't pancakes.
 - **A seal scores its kilos** when it floats away, or at the end if it's still resting. That's
-  doubled for a snug place: its last plate bore at most one and a half times its weight when it chose
-  it. Snug places are marked ×2.
-- **The browser keeps the best finished score,** with its season's number. Only a higher one replaces
-  it. The stars are kept apart, so they load even if that score is damaged.
+  doubled for a snug place: its last plate bore at most one and a half times its weight when it
+  chose it. Places that would be snug are marked ×2.
+- **The browser keeps the best finished score,** with its season's number. Only a higher one
+  replaces it. The stars are kept apart, so they load even if that score is damaged.
+
+Where the ticket was silent:
+
+- **The party reached is the one on the panel at the end.** If a slip ends the season, that party
+  never arrives, and none of it is lost.
+- **A lost seal's reason goes by the plates that were free at its turn,** so not by one that a
+  heavier seal had just taken.
+- **A plate that a seal slips off is free at once,** so a lighter seal can take it in that tick.
+- **The sea stands still at the briefing,** and shows the last number in the field that wasn't
+  refused. Spaces round a number, and zeros before it, are accepted.
+- **Only a season that ends is finished,** and not one that's started over or left. The first one is
+  the best, even with a score of 0.
 
 These must always hold:
 
-- No plate is ever counted for two seals, even from different parties, and a resting seal's plate can
-  always bear it.
+- No plate is ever counted for two seals, even from different parties, and a resting seal's plate
+  can always bear it.
 - Every seal that has arrived is exactly one of resting, floated away or lost, and scores once at
   most.
 - Seasons change nothing about how the eight levels play. In a season, the only new thing that can
   happen to a plate is leaving with its seal.
 
+### How hard it is
+
+A season's ice grows half as fast again as usual, up to 3,800 kg. The first party weighs 150 kg, and
+each one after it about 30 kg more. Over seasons 1 to 20:
+
+| Player | The party that it reaches |
+|-|-|
+| Never holds | The first in 13 seasons, and the second in 7 |
+| Always holds, whether or not it calls parties in | The second in 18, and the third in 2 |
+| Follows the hint, reading it every 0.4 s | The eighth or later in 15. The least is the fifth, the median the ninth, and the most the thirteenth |
+
+A test checks those figures. In runs by hand, following the hint on the page itself reached the
+eighth in 16, and following it without ever calling a party in did so in 13.
+
 ## The rules that it keeps
 
 | Rule | Proved | Only tested |
 |-|-|-|
-| Plates change in no way but those below. | In a swell, a tick lets each plate drift, take one knock from another plate, and snap in two. In a calm, it lets them drift and change size, adds one rimless plate at most, and joins one pair at most. No plate changes, comes or goes in any other way. The swell rises in a tick that's held, until it's full, and falls in any other, until it's flat. | How fast the swell moves, how low it counts as calm, that drifting and growing keep a plate's shape, that a calm makes it larger and not smaller, how fast, and that a new plate is tiny and starts in open water. |
+| Plates change in no way but those below. | In a swell, a tick lets each plate drift, take one knock from another plate, and snap in two. In a calm, it lets them drift and change size, adds one rimless plate at most, and joins one pair at most. No plate changes, comes or goes in any other way, but for leaving with its seal in a season. The swell rises in a tick that's held, until it's full, and falls in any other, until it's flat. | How fast the swell moves, how low it counts as calm, that drifting and growing keep a plate's shape, that a calm makes it larger and not smaller, how fast, and that a new plate is tiny and starts in open water. |
 | Plates lose corners only where they collide. | A knock changes a plate only if it touches another, and the two are closing on each other at that spot. It keeps every corner that's farther from that spot than 0.8 of the plate's mean radius. Drifting and growing keep the number of corners, and a snap leaves each corner on one of the halves. | Which way two plates face each other, that a collision does chip a plate, that a chip adds no ice, and that a join keeps all the ice of both plates. |
 | Plates join only where they touch. | Two plates join only if some spot lies on both. The new plate replaces those two, and no other. | The geometry of "lies on", and that plates which touch or overlap do start to freeze together. |
 | Waves snap plates that span too much of a crest. | A plate snaps only in a swell, on a crest, and if it's wider than the sea's limit. Both halves stay in the sea. | Measuring the span, where the crests are, the limit for each height of swell, that a wide plate does snap, and where it cracks. |
@@ -69,17 +95,35 @@ These must always hold:
 | Ice stops growing at its level's limit. | No plate grows and none is started while the ice is at the limit or over it. | That it grows until then, and that only joins take it more than 4 kg past. |
 | The ice keeps its shape before a level begins and after the seals arrive. | Plates only turn and slide then. Once the seals are here, their places and the stars never change. | That turning and sliding keep a shape. |
 | Each seal chooses the smallest free plate that can bear it, heaviest first. | All of it, given each plate's kilos and roundness. A seal is left swimming only if every plate that could bear it went to a seal that's at least as heavy. | Measuring a plate's size and roundness, and that no other sharing would seat more seals. |
-| No plate is counted for two seals. | No two seals get the same plate, and the sea never lists a plate twice. | That no seal's plate lies over the center of another seal's. |
+| No plate is counted for two seals. | No two seals get the same plate, and the sea never lists a plate twice. | That in a level, no seal's plate lies over the center of another seal's. |
 | Stars are earned as "How to play" says. | There are stars just when every seal has a place. The second comes just when all those places are 90% round, and the third just when the clock shows 20 or more. | Measuring roundness, and that the page shows and saves those stars. |
 
-It's also proved that the clock loses one tick for each tick of play, that the seals arrive when it
-runs out, that they can be called in just when they all have a place, and that recording a result
-never lowers a level's best. That a plate is made with a rim from 0 to 1 is checked on every call.
+It's also proved that a level's clock loses one tick for each tick of play, that the seals arrive
+when it runs out, that they can be called in just when they all have a place, and that recording a
+result never lowers a level's best. That a plate is made with a rim from 0 to 1 is checked on every
+call.
+
+In a season:
+
+| Rule | Proved | Only tested |
+|-|-|-|
+| No plate is counted for two seals, and a resting seal's plate bears it. | Both, after every tick and every call, given each plate's kilos and roundness. A plate that has floated away is never in the sea again. | Measuring those. |
+| Each seal has one fate, and scores once at most. | No seal is dropped or has its leaving time changed, and one that has floated away or been lost stays so. The score is the kilos of those that floated away, and at the end of those still resting, doubled for a snug place. | That the page shows it. |
+| Seals leave, the ice changes, and then seals choose. | A seal floats away in the tick in which its 45 seconds are up. Just those whose plates no longer bear them, and those who arrive, choose. Each gets the smallest pancake that's free at its turn and bears it, or is lost for the right reason. Whether it's snug is settled then. | Nothing more. |
+| The only new thing that happens to a plate is leaving. | The plates of the seals that leave are taken out, and the rest have a tick that keeps to the table above. A taken plate never joins. | That a taken plate does grow, take knocks and snap, and that free ones still join. |
+| Parties come every 40 seconds, or when they're called. | The next clock starts at once. A party can be called in just when none of it would be lost, and that moves no other seal. The places that it's offered are free. | That the first clock starts at 40, and that the gold rings show those places. |
+| The number fixes the season. | Each party goes by the season's number and its own alone, and a tick at the briefing changes nothing. | The starting ice, the parties' sizes and weights, and which numbers are refused. |
+| Three losses end it. | It's over just when three or more are lost. After that, plates only turn and slide, and no fate or score changes. | That the result names the lost. |
+| The hint warns of a crack. | It warns just when a taken plate is cracking, and only says to call a party in if it can be. | That the page shows that, which can take 0.4 s, and the rest of the advice. |
+| The best score stands. | It's only replaced by a higher one. | That the page saves it, and that a damaged one leaves the stars alone. |
+
+That the levels play as they did before seasons is only tested, by one recorded game of each.
 
 The proofs about a tick say what it may do, and a tick in which plates only drifted would meet them.
 They take floats as they are, and know no geometry. So the tests have an audit, which accounts for
 every plate, corner and event of a tick with its own plain measurements. It runs on every tick of
-all eight levels, in a calm, in a swell and in three random rhythms, and on small generated seas.
+all eight levels, in a calm, in a swell and in three random rhythms, on small generated seas, and
+through six whole seasons.
 Model players show that every level can be won with three stars, and that only the first can be won
 by holding throughout. They begin at once, and the ice drifts while a person reads the briefing.
 After such a wait, they get The Great Sheet's three stars only about half the time.
@@ -87,9 +131,9 @@ After such a wait, they get The Great Sheet's three stars only about half the ti
 Nothing on the page is proved: not its keys, its storage or what it draws. Page tests play levels in
 Chromium, and compare the panel and the canvas's pixels with the same game worked out apart from the
 page. They do that for the first level's pups, and for a party of five weights in which some are
-left swimming. Others check that a held key presses no button that appears under it, and that the
-controls fit windows from 320 by 568 up, either way round. test/sound.mjs records the sound, and
-checks that there is some and that Mute stops it. Nobody has listened to it.
+left swimming, and for a season. Others check that a held key presses no button that appears under
+it, and that the controls fit windows from 320 by 568 up, either way round. test/sound.mjs records
+the sound, and checks that there is some and that Mute stops it. Nobody has listened to it.
 
 ## Rules that the brief didn't give
 
@@ -117,9 +161,12 @@ checks that there is some and that Mute stops it. Nobody has listened to it.
 - site/src/rules/ has no vars or views. `seating` gives out the places, `plate` has every way that
   a plate can change, `sea` runs a tick, and `game` adds the clock and the stars. `laws` says what
   a tick is proved to keep to, and audit.tests checks one from outside.
+- Beside them, `almanac` draws a season's ice and parties, `colony` keeps the roll of its seals, and
+  `season` runs it. `customs` says what those are proved to keep to. `session` is a level or a
+  season.
 - site/src/drawing/ paints the canvas.
 - site/src/play.stet has the page's state, and the files beside it have its views and its sound.
 
 It uses Stet's look, icons, dialog, tooltips and shortcuts. The swell's keys don't go through
-shortcuts, which hears presses but not releases. The party is a short list in a fixed order, with
-nothing to sort or filter, so it isn't a data_table.
+shortcuts, which hears presses but not releases. The party, the resting seals and the lost are short
+lists in a fixed order, with nothing to sort or filter, so none is a data_table.
