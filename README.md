@@ -47,9 +47,6 @@ A season is party after party on one sea, for a score. It earns no stars.
   chose it. Places that would be snug are marked ×2.
 - **The browser keeps the best finished score,** with its season's number. Only a higher one
   replaces it. The stars are kept apart, so they load even if that score is damaged.
-
-Where the ticket was silent:
-
 - **The party reached is the one on the panel at the end.** If a slip ends the season, that party
   never arrives, and none of it is lost.
 - **A lost seal's reason goes by the plates that were free at its turn,** so not by one that a
@@ -68,6 +65,28 @@ These must always hold:
   most.
 - Seasons change nothing about how the eight levels play. In a season, the only new thing that can
   happen to a plate is leaving with its seal.
+- A spare is always a free pancake that can bear its seal.
+- Warnings of thin ice change nothing in play: the same presses at the same ticks give the same ice,
+  places and score.
+
+### Thin ice
+
+- **A resting seal is on thin ice** while its plate is less than 88% round, or bears less than 1.1
+  times its weight. Its line in the panel then adds the plate's kilos and roundness, rounded down,
+  and "spare: 72 kg" or "no spare".
+- **Its spare** is the smallest free pancake that can bear it, and has a thin dashed ring. Only
+  seals on thin ice have spares.
+- **No plate is counted for two seals here either.** A plate with a gold ring isn't a spare, and no
+  two seals have the same one. The heaviest gets its spare first, and the earlier among equals.
+- **The tag with its seconds** is amber and has "!" if it has a spare. If it has none, the tag is
+  red and square, and has "!!".
+- **It's only information,** and follows the ice tick by tick. Nothing is reserved, so a seal that
+  slips still takes the smallest free pancake that bears it, even one with a gold ring or another
+  seal's spare. None of it shows in a level, or once a season is over.
+
+**A question for the owner:** should a plate with a gold ring, or another seal's spare, count as a
+spare too? By the ticket's words alone it would, but that counts one plate for two seals, so here it
+doesn't. The price is that a seal with a red tag may still find a place, at another seal's cost.
 
 ### How hard it is
 
