@@ -31,9 +31,30 @@ fn follow_the_hint(number: SeasonNumber) -> Season {
   season
 }
 
+// The party and the score that each season ended with, recorded before thin ice was shown.
+const never_holding: List<(Int, Int)> = [
+  (1, 0), (1, 0), (1, 0), (1, 0), (1, 0), (1, 0), (2, 0), (1, 0), (1, 0), (2, 0), (2, 0), (1, 0),
+  (1, 0), (1, 0), (2, 0), (1, 0), (2, 0), (1, 0), (2, 0), (2, 0),
+]
+
+const always_holding: List<(Int, Int)> = [
+  (3, 360), (2, 240), (2, 120), (2, 60), (2, 120), (2, 300), (2, 0), (3, 300), (2, 240), (2, 60),
+  (2, 60), (2, 60), (2, 240), (2, 180), (2, 60), (2, 240), (2, 60), (2, 120), (2, 60), (2, 0),
+]
+
+const following_the_hint: List<(Int, Int)> = [
+  (10, 3950), (13, 6590), (7, 1980), (9, 3880), (12, 5360), (7, 2030), (11, 5260), (8, 3490),
+  (12, 6170), (5, 990), (9, 2990), (8, 3070), (9, 3430), (9, 3170), (10, 4030), (6, 1560),
+  (10, 4510), (7, 2490), (9, 3270), (13, 6960),
+]
+
+fn results(seasons: [Season]) -> List<(Int, Int)> {
+  seasons.map(season => (season.party_number, season.score()))
+}
+
 // How many of the seasons ended at each of the first four parties.
-fn endings(is_raised: Bool, calls_in: Bool) -> List<Int> {
-  reached = List.filled_by(20, at => play_steadily(at + 1, is_raised, calls_in).party_number)
+fn endings(seasons: [Season]) -> List<Int> {
+  reached = seasons.map(season => season.party_number)
   expect reached.all(party => party <= 4)
   List.filled_by(4, at => reached.count(party => party == at + 1))
 }
@@ -42,7 +63,9 @@ test "never holding or always holding ends each season by its fourth party" {
   set_time_limit(240s)
 
   (is_raised, calls_in) = each((false, true), (true, true), (true, false))
-  expect endings(is_raised, calls_in) == if is_raised { [0, 18, 2, 0] } else { [13, 7, 0, 0] }
+  seasons = List.filled_by(20, at => play_steadily(at + 1, is_raised, calls_in))
+  expect endings(seasons) == if is_raised { [0, 18, 2, 0] } else { [13, 7, 0, 0] }
+  expect results(seasons) == if is_raised { always_holding } else { never_holding }
 }
 
 test "following the hint sees the eighth party arrive in at least half of the seasons" {
@@ -54,4 +77,5 @@ test "following the hint sees the eighth party arrive in at least half of the se
 
   reached = seasons.map(season => season.party_number).sorted()
   expect (long, reached[0], reached[10], reached[19]) == (15, 5, 9, 13)
+  expect results(seasons) == following_the_hint
 }
