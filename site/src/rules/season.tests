@@ -36,6 +36,10 @@ pub fn season_on(take sea: Sea, parties: [List<Seal>], next: [Seal]) -> Season {
 
 pub fn with_sea(season: Season, take sea: Sea) -> Season { Season { ..season, sea } }
 
+pub fn with_party(season: Season, seals: [Seal]) -> Season {
+  Season { ..season, party: Party(seals) }
+}
+
 pub fn calm_sea(sizes: [Int]) -> Sea { sea_of(no_frost, pancakes(sizes)) }
 
 fn Season.run(edit self, ticks: Int, is_raised: Bool = false) {

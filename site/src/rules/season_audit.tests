@@ -3,7 +3,9 @@ import random
 import ./advice { season_advice }
 import ./audit { expect_lawful }
 import ./colony { Guest }
+import ./seals { Seal }
 import ./season { Season }
+import ./thin_ice
 
 // `gone` has the ids of the plates that have floated away, and `slips` counts the seals that fell
 // in.
@@ -18,6 +20,34 @@ fn is_borne(guest: Guest, season: Season) -> Bool {
   season.sea.plates.any(plate => {
     plate.id == guest.plate() and plate.is_pancake() and plate.kilos() >= guest.seal.kilos
   })
+}
+
+// The warnings, worked out afresh from the ticket's words, and with no plate counted twice.
+fn expect_fair_warnings(season: Season) {
+  (guests, plates) = (season.colony.guests, season.sea.plates)
+  var counted = season.colony.taken()
+  for fate in season.prospects() {
+    if fate is :resting(berth) { counted.push(berth.plate) }
+  }
+
+  var expected = List<(Int, Int?)>()
+  for seal in Seal.all.reversed() {
+    for at, guest in guests {
+      if guest.seal != seal or season.phase() == :over { continue }
+      own = plates.first_where(plate => plate.id == guest.plate()) else continue
+      if own.outline.roundness() >= 0.88 and own.kilos() >= seal.kilos + seal.kilos / 10 {
+        continue
+      }
+
+      spare = plates
+        .filter(it => it.is_pancake() and it.kilos() >= seal.kilos and not counted.has(it.id))
+        .min_by(plate => plate.kilos())?.id
+      if spare is some(id) { counted.push(id) }
+      expected.push((at, spare))
+    }
+  }
+
+  expect thin_ice.warnings(season).map(warning => (warning.guest, warning.spare?.id)) == expected
 }
 
 fn Ledger.tick(edit self, edit season: Season, is_raised: Bool) {
@@ -47,6 +77,7 @@ fn Ledger.tick(edit self, edit season: Season, is_raised: Bool) {
   expect resting.all(guest => is_borne(guest, season) and guest.leaves_at > season.now)
   expect Set.of(resting.map(guest => guest.plate())).size == resting.size
   expect season.score() == @score + if season.phase() == :over { resting.sum(worth) } else { 0 }
+  expect_fair_warnings(season)
 }
 
 test "every tick of a season is lawful, for a player who mostly follows the hint" {
