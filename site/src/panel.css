@@ -57,8 +57,10 @@ li { margin: 0; }
 
 .resters { gap: 0.1rem; color: var(--dim); font-size: 0.86rem; }
 .resters:empty { display: none; }
-.resters li { display: flex; gap: 0.4rem; align-items: center; }
+.resters li { display: flex; flex-wrap: wrap; gap: 0 0.4rem; align-items: center; }
 .rest { margin-left: auto; color: white; font-variant-numeric: tabular-nums; }
+.thin { flex-basis: 100%; color: #ffab40; font-size: 0.8rem; font-variant-numeric: tabular-nums; }
+.stranded { color: #ff8f8f; font-weight: 600; }
 
 .goals { padding-top: 0.9rem; color: var(--dim); font-size: 0.86rem; border-top: var(--edge); }
 .goals li { display: flex; gap: 0.5rem; align-items: center; }

@@ -2,10 +2,13 @@
 import icons { Icon }
 import ./drawing/seal_art
 import ./play
+import ./rules/colony { Floe }
 import ./rules/game { Game, fine_roundness, seconds_to_spare }
 import ./rules/levels { Level }
+import ./rules/plate { Plate }
 import ./rules/seals { Party, Seal }
 import ./rules/season { Season, losses_to_end, seconds_between_parties }
+import ./rules/thin_ice
 
 pub view Panel() {
   <aside aria-label="The party">
@@ -98,6 +101,8 @@ view SnugMark() {
 }
 
 view Resters(season: Season) {
+  live warnings = thin_ice.warnings(season)
+
   <ul class="resters" aria-label="Resting seals">
     for at, guest in season.colony.guests key at {
       :resting(berth) = guest.fate else continue
@@ -107,9 +112,19 @@ view Resters(season: Season) {
         <span class="rest">
           if play.phase == :over { "resting" } else { "{season.seconds_of_rest(guest)} s left" }
         </span>
+        if @warnings.first_where(warning => warning.guest == at) is some(warning) {
+          <span class="thin" class.stranded={warning.spare is none}>
+            {warning_text(season.sea.plates[season.position_of(berth)], warning.spare)}
+          </span>
+        }
       </li>
     }
   </ul>
+}
+
+fn warning_text(plate: Plate, spare: Floe?) -> Text {
+  way_out = spare.map(floe => "spare: {floe.raft.kilos} kg") else "no spare"
+  "{plate.kilos()} kg, {percent(plate.outline.roundness())}% round, {way_out}"
 }
 
 view Portrait(seal: Seal) {

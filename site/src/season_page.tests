@@ -3,8 +3,8 @@ import test_tabs { BrowserTab, css, role, wait }
 import ./rules/almanac { parse_number }
 import ./rules/season { Season, played }
 import ./visits {
-  begin_season, expect_controls_fit, expect_readable, is_raised, number_field, open_season,
-  seconds_left, swell_button, visit,
+  begin_crowded, begin_season, expect_controls_fit, expect_readable, is_raised, number_field,
+  open_season, seconds_left, swell_button, visit,
 }
 
 with test_tabs
@@ -224,6 +224,57 @@ test "the hint warns when the plate under a seal is cracking" {
 
   expect follow_the_hint(begin_season(3), until: "The plate under")
     == "The plate under a ribbon seal is cracking. Let go for a moment!"
+}
+
+// Each resting seal's warning, or "" if it has none.
+fn warnings(tab: BrowserTab) -> List<Text> {
+  List.filled_by(tab.count(css(".resters li")), at => {
+    tab.texts(css(".resters li:nth-child({at + 1}) .thin")).join("")
+  })
+}
+
+test "the lines of the seals on thin ice follow their plates and their spares" {
+  set_time_limit(240s)
+
+  // The free pancakes bear 41, 44, 47, 48, 51, 56, 60, 68, 68, 69, 81, 81, 82, 95 and 131 kg, and
+  // the party on its way counts on three of them.
+  tab = begin_crowded(29)
+  wait(2s)
+  expect tab.texts(css(".kind"))
+    == ["Ringed seal", "Ringed seal", "Pup", "Ribbon seal", "Ribbon seal"]
+  expect tab.texts(css(".place")) == ["95 kg pancake", "131 kg pancake", "41 kg pancake"]
+  expect warnings(tab) == [
+    "64 kg, 92% round, spare: 60 kg",
+    "",
+    "42 kg, 87% round, spare: 44 kg",
+    "101 kg, 87% round, no spare",
+    "",
+  ]
+
+  // Knocks have made the pup's plate round, and the second ringed seal's small.
+  wait(6s)
+  expect warnings(tab) == [
+    "62 kg, 93% round, spare: 65 kg",
+    "65 kg, 94% round, spare: 66 kg",
+    "",
+    "97 kg, 92% round, no spare",
+    "",
+  ]
+  expect tab.texts(css(".stranded")) == ["97 kg, 92% round, no spare"]
+  tab.resize(761, 601)
+  expect not tab.overflows_horizontally(css("aside"))
+}
+
+test "the panel's warnings go when the season ends" {
+  set_time_limit(240s)
+
+  // The pup is still on its 30 kg plate at the end.
+  tab = begin_season(42)
+  tab.key_down("space")
+  wait(79s)
+  expect warnings(tab) == ["30 kg, 94% round, spare: 31 kg"]
+  wait(2s)
+  expect tab.texts(css(".rest")) == ["resting", "resting"] and warnings(tab) == ["", ""]
 }
 
 test "typing and pressing things at random breaks nothing in a season" {

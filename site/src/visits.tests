@@ -81,6 +81,17 @@ pub fn begin_season(number: Int) -> BrowserTab {
   tab
 }
 
+// Plays as `thin_ice.crowded` does, and leaves the swell held.
+pub fn begin_crowded(number: Int) -> BrowserTab {
+  tab = begin_season(number)
+  wait(12s)
+  tab.key_down("space")
+  wait(18s)
+  tab.press("c")
+  tab.press("c")
+  tab
+}
+
 // Tries windows from the smallest phone's up, on both sides of each size where the styles change.
 pub fn expect_controls_fit(tab: BrowserTab) {
   for width in [320, 360, 568, 667, 760, 761, 900] {

@@ -1,10 +1,11 @@
 // The ticket's cases, on seas that are laid out by hand.
 import math { pi, tau }
+import ./almanac { SeasonNumber }
 import ./outline { Outline }
 import ./plate { area_for }
 import ./point { Point, origin, point, toward }
 import ./sea { Weather, sea_of, ticks_per_second }
-import ./season { season_on, with_party, with_sea }
+import ./season { played, season_on, with_party, with_sea }
 import ./swell { Swell }
 
 const no_frost = Weather { cold: 0.0, full_span: 1e4 }
@@ -22,7 +23,7 @@ pub fn oval(kilos: Int, roundness: F64, center: Point, rim: F64 = 1.0) -> Plate 
 }
 
 // Each has a size and a roundness. They're far enough out not to meet for a while.
-fn ovals(shapes: [(Int, F64)]) -> List<Plate> {
+pub fn ovals(shapes: [(Int, F64)]) -> List<Plate> {
   List.filled_by(shapes.size, at => oval(shapes[at].0, shapes[at].1, toward(F64(at)) * 900.0))
 }
 
@@ -84,7 +85,7 @@ test "a harp seal is on thin ice at 87.9% round, until knocks have made its plat
 pub fn ringed_seal_with_a_spare() -> Season {
   free =
     ovals([(80, 0.91), (55, 0.91), (72, 0.91)]) + [oval(65, 0.91, point(0.0, -900.0), rim: 0.5)]
-  resting_on([:ringed], [oval(62, 0.91, origin)] + free)
+  resting_on([:ringed], [oval(62, 0.915, origin)] + free)
 }
 
 test "a spare is the smallest free pancake that bears the seal, which takes it when it slips" {
@@ -178,3 +179,15 @@ test "if every seal that has a spare slipped at once, all would find places, and
   expect season.colony.lost_count() == 0
   expect season.prospects().count(fate => fate is :resting(_)) == placed
 }
+
+// A real season, in which two parties are called in after 12 seconds of calm and 18 of swell. The
+// swell is held for these seconds more.
+pub fn crowded(number: SeasonNumber, seconds: Int) -> Season {
+  var season = played(number, calm: 12, swell: 18)
+  season.call_in()
+  season.call_in()
+  for _ in 0..seconds * ticks_per_second { _ = season.tick(true) }
+
+  season
+}
+
