@@ -1,12 +1,14 @@
 import test_tabs { BrowserTab, TestColor, css, wait }
 import ./drawing/camera { Camera }
 import ./drawing/ice
+import ./drawing/swimmers
 import ./rules/game { Game }
 import ./rules/levels { Level }
 import ./rules/plate { Plate }
 import ./rules/sea { ticks_per_second }
 import ./rules/season
-import ./visits { begin_level, begin_season, first_level }
+import ./rules/thin_ice
+import ./visits { begin_crowded, begin_level, begin_season, first_level }
 
 with test_tabs
 
@@ -25,10 +27,14 @@ fn color_over(tab: BrowserTab, game: Game, spot: Point) -> TestColor {
   color_among(tab, game.sea.plates, spot)
 }
 
-fn color_among(tab: BrowserTab, plates: [Plate], spot: Point) -> TestColor {
+fn camera_over(tab: BrowserTab, plates: [Plate]) -> Camera {
   box = tab.bounding_box(css("#pool"))
   size = point(box.width, box.height)
-  camera = Camera.fitting(Frame { center: point(box.x, box.y) + size / 2.0, size }, plates)
+  Camera.fitting(Frame { center: point(box.x, box.y) + size / 2.0, size }, plates)
+}
+
+fn color_among(tab: BrowserTab, plates: [Plate], spot: Point) -> TestColor {
+  camera = camera_over(tab, plates)
   pixel = camera.center + spot * camera.zoom
   tab.color_at(css("canvas"), pixel.x, pixel.y)
 }
@@ -200,4 +206,61 @@ test "in a season, each seal lies on its own plate, and gold rings go round free
     is_chosen = game.prospects().any(fate => fate is :resting(berth) and berth.plate == plate.id)
     expect (golden >= 2) == is_chosen and not (is_chosen and resting is not none)
   }
+}
+
+// The colors at even steps along a line on the sea.
+fn colors_along(
+  tab: BrowserTab,
+  camera: Camera,
+  from: Point,
+  to: Point,
+  count: Int,
+) -> List<TestColor> {
+  List.filled_by(count, step => {
+    pixel = camera.center + from.mix(to, F64(step) / F64(count)) * camera.zoom
+    tab.color_at(css("canvas"), pixel.x, pixel.y)
+  })
+}
+
+// Whether dark and pale take turns just inside its rim.
+fn is_dashed(tab: BrowserTab, camera: Camera, plate: Plate, center: Point) -> Bool {
+  ring = plate.outline.corners.map(corner => center + (corner - plate.outline.center) * 0.88)
+  colors = List
+    .filled_by(ring.size, at => colors_along(tab, camera, ring[at], ring[(at + 1) % ring.size], 2))
+    .flat_map(it => it)
+  dark = colors.count(color => color.g < 150)
+  colors.size / 4 < dark < colors.size * 3 / 4
+}
+
+const dark_tag = (6, 26, 40)
+const amber_tag = (255, 160, 30)
+const red_tag = (196, 20, 28)
+
+test "tags are amber or red on thin ice, and dashed rings go round the spares and no other free plate" {
+  set_time_limit(240s)
+
+  tab = begin_crowded(29)
+  wait(2s)
+  tab.press("p")
+  wait(12s)
+  game = thin_ice.crowded(29, seconds: 2)
+  (plates, camera) = (game.sea.plates, camera_over(tab, game.sea.plates))
+
+  // The panel's test has these seals' plates and spares.
+  grounds = [amber_tag, dark_tag, amber_tag, red_tag, dark_tag]
+  var dashed = List<Int>()
+  for plate in plates {
+    center = ice.pose_of(plate, game.sea.swell, 0.0).center
+    if game.colony.guests.find_where(guest => guest.plate() == plate.id) is some(at) {
+      tag = center + point(0.0, 44.0 * swimmers.size_of(game.colony.guests[at].seal) + 3.0)
+      colors = colors_along(tab, camera, tag - point(12.0, 0.0), tag + point(12.0, 0.0), 12)
+      expect [dark_tag, amber_tag, red_tag].filter(
+        ground => colors.any(color => is_like(color, ground))
+      ) == [grounds[at]]
+    } else if plate.is_pancake() and plate.kilos() >= 30 and is_dashed(tab, camera, plate, center) {
+      dashed.push(plate.kilos())
+    }
+  }
+
+  expect dashed.sorted() == [44, 60]
 }

@@ -1,11 +1,12 @@
-// What's written on the ice: each plate's size, a mark on those that the seals would choose, and
-// the time that a resting seal has left.
+// What's written on the ice: each plate's size, a mark on those that the seals would choose, the
+// time that a resting seal has left, and the warnings of thin ice.
 import browser
 import ../rules/game { Game }
 import ../rules/plate { Plate }
 import ../rules/point { Point, point }
 import ../rules/seals { Seal }
 import ../rules/season { Season }
+import ../rules/thin_ice { Warning }
 import ./ice { Pose }
 import ./pen { Pen, stroke_path, trace_line, trace_polygon }
 import ./swimmers
@@ -48,13 +49,31 @@ pub fn season_labels(season: Season) -> List<Label> {
   labels
 }
 
+// A tag's mark and its shape tell the three kinds apart without their colors.
+table Footing | mark: Str | ground: Str | ink: Str {
+  safe        | ""        | "#061a28"   | "#ffffff"
+  thin        | "! "      | "#ffa01e"   | "#1f1200"
+  stranded    | "!! "     | "#c4141c"   | "#ffffff"
+}
+
+// `at` is the position of the seal's plate in the sea.
+data Tag { at: Int, text: Text, seal: Seal, footing: Footing }
+
 // The seconds that each resting seal has left.
-fn clocks_of(season: Season) -> List<Label> {
-  season.colony.guests.filter_map(guest => {
-    :resting(berth) = guest.fate else return none
-    text = "{season.seconds_of_rest(guest)} s"
-    Label { at: season.position_of(berth), text, guest: guest.seal }
-  })
+fn clocks_of(season: Season, warnings: [Warning]) -> List<Tag> {
+  var clocks = List<Tag>()
+  for at, guest in season.colony.guests {
+    :resting(berth) = guest.fate else continue
+    footing: Footing = match warnings.first_where(warning => warning.guest == at) {
+      none => :safe
+      some(warning) => if warning.spare is none { :stranded } else { :thin }
+    }
+
+    text = "{footing.mark}{season.seconds_of_rest(guest)} s"
+    clocks.push(Tag { at: season.position_of(berth), text, seal: guest.seal, footing })
+  }
+
+  clocks
 }
 
 // Returns the font's size. Whole sizes let the browser reuse a font while the camera zooms.
@@ -66,14 +85,16 @@ fn choose_font(pen: Pen, zoom: F64) -> F64 {
   size
 }
 
-// Each is on a dark tag, just below its seal.
-pub fn draw_clocks(pen: Pen, season: Season, poses: [Pose], zoom: F64) {
+// Each is on a tag just below its seal. In a crowd, the most urgent go on top.
+pub fn draw_clocks(pen: Pen, season: Season, warnings: [Warning], poses: [Pose], zoom: F64) {
   size = choose_font(pen, zoom)
-  for clock in clocks_of(season) {
-    seal = clock.guest else continue
-    spot = poses[clock.at].center + point(0.0, 44.0 * swimmers.size_of(seal) + 0.6 * size)
-    draw_tag(pen, clock.text, spot, size, ground: "#061a28", ink: "#ffffff")
+  for clock in clocks_of(season, warnings).sorted_by(clock => Int(clock.footing)) {
+    spot = poses[clock.at].center + point(0.0, 44.0 * swimmers.size_of(clock.seal) + 0.6 * size)
+    pen.line_cap = if clock.footing == :stranded { :square } else { :round }
+    draw_tag(pen, clock.text, spot, size, clock.footing.ground, clock.footing.ink)
   }
+
+  pen.line_cap = :round
 }
 
 fn draw_tag(pen: Pen, text: Str, spot: Point, size: F64, ground: Str, ink: Str) {
@@ -127,4 +148,19 @@ fn write(pen: Pen, text: Str, spot: Point, halo: F64) {
 fn draw_ring(pen: Pen, plate: Plate, center: Point) {
   trace_polygon(pen, plate.outline.corners.map(corner => center + corner - plate.outline.center))
   stroke_path(pen, gold, 3.2)
+}
+
+// It's dark, and inside the rim, where a gold ring is on the edge. It looks the same at any zoom.
+pub fn draw_spares(pen: Pen, warnings: [Warning], plates: [Plate], poses: [Pose], zoom: F64) {
+  pen.save()
+  pen.line_cap = :butt
+  pen.set_line_dash([4.0 / zoom, 3.0 / zoom])
+  for at, plate in plates {
+    if not warnings.any(warning => warning.spare?.id == plate.id) { continue }
+    (center, corners) = (plate.outline.center, plate.outline.corners)
+    trace_polygon(pen, corners.map(corner => poses[at].center + (corner - center) * 0.88))
+    stroke_path(pen, "#0c3650", 1.5 / zoom)
+  }
+
+  pen.restore()
 }

@@ -1,4 +1,5 @@
 import ../rules/season { calm_sea, season_on }
+import ../rules/thin_ice { ovals, resting_on, warnings }
 
 test "each plate that a seal would choose has that seal's face, and crumbs have no number" {
   labels = labels_for(Game.showcase())
@@ -34,5 +35,15 @@ test "each resting seal shows its own seconds, rounded up" {
   for _ in 0..315 { _ = season.tick(false) }
 
   season.call_in()
-  expect clocks_of(season).map(clock => (clock.at, clock.text)) == [(1, "35 s"), (0, "45 s")]
+  expect clocks_of(season, []).map(clock => (clock.at, clock.text)) == [(1, "35 s"), (0, "45 s")]
+}
+
+fn tags_of(season: Season) -> List<(Text, Footing)> {
+  clocks_of(season, warnings(season)).map(clock => (clock.text, clock.footing))
+}
+
+test "a tag says in words and in color whether its seal is on thin ice, and has a spare" {
+  plates = ovals([(100, 0.86), (90, 0.93), (98, 0.92), (60, 0.91)])
+  expect tags_of(resting_on([:ringed, :pup, :ribbon], plates))
+    == [("! 45 s", :thin), ("45 s", :safe), ("!! 45 s", :stranded)]
 }

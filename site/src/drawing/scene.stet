@@ -3,6 +3,7 @@ import browser
 import ../rules/point { Point, origin }
 import ../rules/sea { Event, Sea }
 import ../rules/session { Session }
+import ../rules/thin_ice { Warning }
 import ./camera { Camera, Frame }
 import ./herd { Herd }
 import ./ice { Pose }
@@ -64,6 +65,9 @@ pub fn Scene.draw(self, pen: Pen, size: Point, session: Session, lag: F64) {
 
   for at, plate in plates { ice.draw_top(pen, plate, poses[at]) }
 
+  warnings: List<Warning> = if session is :season(season) { thin_ice.warnings(season) } else { [] }
+  labels.draw_spares(pen, warnings, plates, poses, @camera.zoom)
+
   is_over = session.phase() == :over
   if not is_over {
     written = match session {
@@ -84,7 +88,7 @@ pub fn Scene.draw(self, pen: Pen, size: Point, session: Session, lag: F64) {
   for seal in seals.filter(seal => seal.is_on_ice()) { swimmers.draw_on_ice(pen, seal) }
 
   if session is :season(season) and not is_over {
-    labels.draw_clocks(pen, season, poses, @camera.zoom)
+    labels.draw_clocks(pen, season, warnings, poses, @camera.zoom)
   }
 
   pen.restore()

@@ -125,17 +125,11 @@ test "a pup floats away on its thin plate and scores, and its spare stays free" 
   expect season.sea.plates.map(plate => plate.id) == [40] and season.colony.taken().is_empty()
 }
 
-// Three hooded seals will find no place, and end it.
-pub fn season_about_to_end() -> Season {
+test "there's no warning once the season is over" {
   plates = ovals([(100, 0.86), (70, 0.92)])
   var season = resting_on([:ringed], plates, next: [:hooded, :hooded, :hooded])
   for _ in 0..40 * ticks_per_second - 1 { _ = season.tick(false) }
 
-  season
-}
-
-test "there's no warning once the season is over" {
-  var season = season_about_to_end()
   expect spares(season) == [(0, 70)]
   _ = season.tick(false)
   expect season.phase() == :over and season.colony.guests[0].plate() == 100
@@ -190,4 +184,3 @@ pub fn crowded(number: SeasonNumber, seconds: Int) -> Season {
 
   season
 }
-
