@@ -242,6 +242,7 @@ test "tags are amber or red on thin ice, and dashed rings go round the spares an
   tab = begin_crowded(29)
   wait(2s)
   tab.press("p")
+  if each(false, true) { tab.resize(320, 568) }
   wait(12s)
   game = thin_ice.crowded(29, seconds: 2)
   (plates, camera) = (game.sea.plates, camera_over(tab, game.sea.plates))
@@ -252,8 +253,9 @@ test "tags are amber or red on thin ice, and dashed rings go round the spares an
   for plate in plates {
     center = ice.pose_of(plate, game.sea.swell, 0.0).center
     if game.colony.guests.find_where(guest => guest.plate() == plate.id) is some(at) {
-      tag = center + point(0.0, 44.0 * swimmers.size_of(game.colony.guests[at].seal) + 3.0)
-      colors = colors_along(tab, camera, tag - point(12.0, 0.0), tag + point(12.0, 0.0), 12)
+      em = max(11.0 / camera.zoom, 11.0)
+      tag = center + point(0.0, 44.0 * swimmers.size_of(game.colony.guests[at].seal) + 0.6 * em)
+      colors = colors_along(tab, camera, tag - point(em, 0.0), tag + point(em, 0.0), 16)
       expect [dark_tag, amber_tag, red_tag].filter(
         ground => colors.any(color => is_like(color, ground))
       ) == [grounds[at]]

@@ -88,7 +88,7 @@ pub fn Scene.draw(self, pen: Pen, size: Point, session: Session, lag: F64) {
   for seal in seals.filter(seal => seal.is_on_ice()) { swimmers.draw_on_ice(pen, seal) }
 
   if session is :season(season) and not is_over {
-    labels.draw_clocks(pen, season, warnings, poses, @camera.zoom)
+    labels.draw_clocks(pen, season, warnings, poses, bounds, @camera.zoom)
   }
 
   pen.restore()
