@@ -146,6 +146,12 @@ view Help() {
         <b>"The heaviest seal chooses first,"</b>
         " and each takes the smallest free pancake that bears it. Gold rings show their choices."
       </li>
+      <li>
+        <b>"In a season, a resting seal is on thin ice"</b>
+        " while its plate is under 88% round, or bears less than 1.1 times its weight. "
+        "Its tag turns amber (!) if it has a spare, which is a free pancake with a dashed ring, "
+        "and red (!!) if no pancake is left over for it."
+      </li>
     </ul>
     <shortcuts.Sheet class="wide-only" commands={commands}/>
     <footer><button class="primary" on.click={play.resume()}>"Close"</button></footer>

@@ -277,6 +277,12 @@ test "the panel's warnings go when the season ends" {
   expect tab.texts(css(".rest")) == ["resting", "resting"] and warnings(tab) == ["", ""]
 }
 
+test "How to play explains thin ice" {
+  tab = visit()
+  tab.click("Help")
+  expect tab.has_text(css(".help"), "on thin ice while its plate is under 88% round")
+}
+
 test "typing and pressing things at random breaks nothing in a season" {
   set_time_limit(120s)
 
