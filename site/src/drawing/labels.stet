@@ -89,14 +89,24 @@ fn choose_font(pen: Pen, zoom: F64) -> F64 {
 
 // Each is on a tag just below its seal. A phone has no other word of thin ice, so a warning stays
 // within the window's sides, and moves up or down until it's clear of the other tags.
-pub fn draw_clocks(pen: Pen, season: Season, warnings: [Warning], poses: [Pose], bounds: Bounds, zoom: F64) {
+pub fn draw_clocks(
+  pen: Pen,
+  season: Season,
+  warnings: [Warning],
+  poses: [Pose],
+  bounds: Bounds,
+  zoom: F64,
+) {
   size = choose_font(pen, zoom)
   var drawn = List<Room>()
   for clock in clocks_of(season, warnings).sorted_by(clock => clock.footing != :safe) {
     spot = poses[clock.at].center + point(0.0, 44.0 * swimmers.size_of(clock.seal) + 0.6 * size)
     half = point(pen.measure_text(clock.text).width / 2.0 + 0.3 * size, 0.65 * size)
     var room = Room { center: spot, half }
-    if clock.footing != :safe { room = room.between(bounds.low.x, bounds.high.x).clear_of(drawn) }
+    if clock.footing != :safe {
+      room = room.between(bounds.low.x, bounds.high.x).clear_of(drawn)
+    }
+
     pen.line_cap = if clock.footing == :stranded { :square } else { :round }
     draw_tag(pen, clock.text, room.center, size, clock.footing.ground, clock.footing.ink)
     drawn.push(room)
