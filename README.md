@@ -10,6 +10,13 @@ knock each other round and raise their rims, and the widest ones snap.
 
 It's written in Stet, whose pages are experimental. It has only been tried in Chromium.
 
+## An open question
+
+Should a plate with a gold ring, or another seal's spare, count as a spare too? By the words of the
+ticket on thin ice it would, but that counts one plate for two seals, so here it doesn't. The price
+is that a seal with a red tag may still find a place, at another seal's cost. Following the hint
+through seasons 1 to 20, that's so for a little over a third of the time that tags are red.
+
 ## How to play
 
 **Hold Space, the button or the sea** to raise the swell, and let go for calm. The swell takes three
@@ -79,14 +86,11 @@ These must always hold:
 - **No plate is counted for two seals here either.** A plate with a gold ring isn't a spare, and no
   two seals have the same one. The heaviest gets its spare first, and the earlier among equals.
 - **The tag with its seconds** is amber and has "!" if it has a spare. If it has none, the tag is
-  red and square, and has "!!".
+  red and square, and has "!!". Either moves aside, if it has to, to stay clear of other seals' tags
+  and inside the window's sides.
 - **It's only information,** and follows the ice tick by tick. Nothing is reserved, so a seal that
   slips still takes the smallest free pancake that bears it, even one with a gold ring or another
   seal's spare. None of it shows in a level, or once a season is over.
-
-**A question for the owner:** should a plate with a gold ring, or another seal's spare, count as a
-spare too? By the ticket's words alone it would, but that counts one plate for two seals, so here it
-doesn't. The price is that a seal with a red tag may still find a place, at another seal's cost.
 
 ### How hard it is
 
@@ -99,8 +103,9 @@ each one after it about 30 kg more. Over seasons 1 to 20:
 | Always holds, whether or not it calls parties in | The second in 18, and the third in 2 |
 | Follows the hint, reading it every 0.4 s | The eighth or later in 15. The least is the fifth, the median the ninth, and the most the thirteenth |
 
-A test checks those figures. In runs by hand, following the hint on the page itself reached the
-eighth in 16, and following it without ever calling a party in did so in 13.
+A test checks those figures, and each season's party and score. In runs by hand, following the hint
+on the page itself reached the eighth in 16, and following it without ever calling a party in did so
+in 13.
 
 ## The rules that it keeps
 
@@ -134,9 +139,13 @@ In a season:
 | The number fixes the season. | Each party goes by the season's number and its own alone, and a tick at the briefing changes nothing. | The starting ice, the parties' sizes and weights, and which numbers are refused. |
 | Three losses end it. | It's over just when three or more are lost. After that, plates only turn and slide, and no fate or score changes. | That the result names the lost. |
 | The hint warns of a crack. | It warns just when a taken plate is cracking, and only says to call a party in if it can be. | That the page shows that, which can take 0.4 s, and the rest of the advice. |
+| A seal is warned of thin ice. | There's a warning just for each resting seal whose plate is less than 88% round or bears less than 1.1 times its weight, and none once the season is over. | Measuring the plate, and that the panel and the tags show the warnings. |
+| A spare is a free pancake that bears its seal. | That, and that it's neither another seal's spare nor a place that the party on its way would choose. It's the smallest such pancake, the heaviest seal gets its spare first, and a seal has none only if none is left. | That the dashed rings show the spares, and that the seals with spares could all slip at once with none lost. |
 | The best score stands. | It's only replaced by a higher one. | That the page saves it, and that a damaged one leaves the stars alone. |
 
-That the levels play as they did before seasons is only tested, by one recorded game of each.
+That the levels play as they did before seasons is only tested, by one recorded game of each. That
+seasons play as they did before the warnings is only tested too, by the model players' recorded
+parties and scores.
 
 The proofs about a tick say what it may do, and a tick in which plates only drifted would meet them.
 They take floats as they are, and know no geometry. So the tests have an audit, which accounts for
@@ -150,9 +159,10 @@ After such a wait, they get The Great Sheet's three stars only about half the ti
 Nothing on the page is proved: not its keys, its storage or what it draws. Page tests play levels in
 Chromium, and compare the panel and the canvas's pixels with the same game worked out apart from the
 page. They do that for the first level's pups, and for a party of five weights in which some are
-left swimming, and for a season. Others check that a held key presses no button that appears under
-it, and that the controls fit windows from 320 by 568 up, either way round. test/sound.mjs records
-the sound, and checks that there is some and that Mute stops it. Nobody has listened to it.
+left swimming, and for a season, whose tags and dashed rings are also read at 320 pixels. Others
+check that a held key presses no button that appears under it, and that the controls fit windows
+from 320 by 568 up, either way round. test/sound.mjs records the sound, and checks that there is
+some and that Mute stops it. Nobody has listened to it.
 
 ## Rules that the brief didn't give
 
@@ -182,7 +192,7 @@ the sound, and checks that there is some and that Mute stops it. Nobody has list
   a tick is proved to keep to, and audit.tests checks one from outside.
 - Beside them, `almanac` draws a season's ice and parties, `colony` keeps the roll of its seals, and
   `season` runs it. `customs` says what those are proved to keep to. `session` is a level or a
-  season.
+  season. `thin_ice` reads a season for its warnings, and no other rule uses it.
 - site/src/drawing/ paints the canvas.
 - site/src/play.stet has the page's state, and the files beside it have its views and its sound.
 
