@@ -14,8 +14,8 @@ It's written in Stet, whose pages are experimental. It has only been tried in Ch
 
 Should a plate with a gold ring, or another seal's spare, count as a spare too? By the words of the
 ticket on thin ice it would, but that counts one plate for two seals, so here it doesn't. The price
-is that a seal with a red tag may still find a place, at another seal's cost. Following the hint
-through seasons 1 to 20, that's so for a little over a third of the time that tags are red.
+is that a seal with a red tag may still find a place, at another seal's cost. In one count, of
+following the hint through seasons 1 to 20, that was so for 37% of the time that tags were red.
 
 ## How to play
 
