@@ -109,60 +109,64 @@ in 13.
 
 ## The rules that it keeps
 
-| Rule | Proved | Only tested |
-|-|-|-|
-| Plates change in no way but those below. | In a swell, a tick lets each plate drift, take one knock from another plate, and snap in two. In a calm, it lets them drift and change size, adds one rimless plate at most, and joins one pair at most. No plate changes, comes or goes in any other way, but for leaving with its seal in a season. The swell rises in a tick that's held, until it's full, and falls in any other, until it's flat. | How fast the swell moves, how low it counts as calm, that drifting and growing keep a plate's shape, that a calm makes it larger and not smaller, how fast, and that a new plate is tiny and starts in open water. |
-| Plates lose corners only where they collide. | A knock changes a plate only if it touches another, and the two are closing on each other at that spot. It keeps every corner that's farther from that spot than 0.8 of the plate's mean radius. Drifting and growing keep the number of corners, and a snap leaves each corner on one of the halves. | Which way two plates face each other, that a collision does chip a plate, that a chip adds no ice, and that a join keeps all the ice of both plates. |
-| Plates join only where they touch. | Two plates join only if some spot lies on both. The new plate replaces those two, and no other. | The geometry of "lies on", and that plates which touch or overlap do start to freeze together. |
-| Waves snap plates that span too much of a crest. | A plate snaps only in a swell, on a crest, and if it's wider than the sea's limit. Both halves stay in the sea. | Measuring the span, where the crests are, the limit for each height of swell, that a wide plate does snap, and where it cracks. |
-| Knocks raise rims. | A knock adds a twenty-fifth of a full rim, and nothing else changes a plate's rim. A join starts with half the mean of its two rims, and a half with a third of the whole's, so neither starts as a pancake. | The tenth of a second between knocks. |
-| Ice stops growing at its level's limit. | No plate grows and none is started while the ice is at the limit or over it. | That it grows until then, and that only joins take it more than 4 kg past. |
-| The ice keeps its shape before a level begins and after the seals arrive. | Plates only turn and slide then. Once the seals are here, their places and the stars never change. | That turning and sliding keep a shape. |
-| Each seal chooses the smallest free plate that can bear it, heaviest first. | All of it, given each plate's kilos and roundness. A seal is left swimming only if every plate that could bear it went to a seal that's at least as heavy. | Measuring a plate's size and roundness, and that no other sharing would seat more seals. |
-| No plate is counted for two seals. | No two seals get the same plate, and the sea never lists a plate twice. | That in a level, no seal's plate lies over the center of another seal's. |
-| Stars are earned as "How to play" says. | There are stars just when every seal has a place. The second comes just when all those places are 90% round, and the third just when the clock shows 20 or more. | Measuring roundness, and that the page shows and saves those stars. |
+The game moves in ticks, 30 to a second. Three gaps run through all the proofs:
 
-It's also proved that a level's clock loses one tick for each tick of play, that the seals arrive
-when it runs out, that they can be called in just when they all have a place, and that recording a
-result never lowers a level's best. That a plate is made with a rim from 0 to 1 is checked on every
-call.
+- **They know no geometry.** Measuring a plate's kilos, roundness and width is only tested. So is
+  whether a spot lies on a plate, and that drifting and growing keep a plate's shape.
+- **They say what may happen to the ice, and not that it does.** A sea whose plates only drifted
+  would meet them. That plates do grow, join, chip and snap, and how fast, is only tested.
+- **Nothing on the page is proved:** not its keys, its timing, what it saves or what it shows.
+
+| Rule | Proved | Also only tested |
+|-|-|-|
+| Holding raises the swell. | It rises while it's held, until it's full, and otherwise falls until it's flat. | How fast, and how low counts as calm. |
+| Plates change in no way but those below. | In a tick of swell, each plate may drift, take one knock and snap in two. In a tick of calm, plates may drift and change size, one rimless plate may appear, and one pair may join. Otherwise a plate only leaves with its seal, in a season. | That a calm never shrinks a plate, and that a new one is tiny and starts in open water. |
+| Plates lose corners only where they collide. | A knock needs two plates that touch, and are closing on each other at that spot. It only takes corners within 0.8 of the plate's mean radius of the spot. Drifting and growing keep the number of corners, and a snap leaves each corner on one of the halves. | Which way two plates face each other, that a chip adds no ice, and that a join keeps all the ice of both plates. |
+| Plates join only where they touch. | Two plates join only if some spot lies on both. The new plate replaces those two, and no other. | |
+| Waves snap plates that span too much of a crest. | A plate snaps only in a swell, on a crest, and if it's too wide for that swell. Both halves stay in the sea. | Where the crests are, how wide is too wide, that a crack shows before a plate snaps, and where it breaks. |
+| Knocks raise rims. | A knock adds a twenty-fifth of a full rim, and nothing else changes a plate's rim. A joined plate starts with half the mean of the two rims, and each half of a snapped one with a third of its rim, so neither starts as a pancake. | The tenth of a second between knocks. |
+| Ice stops growing at its level's limit. | No plate grows or appears while the ice is at the limit or over it. Plates may still join. | That only joins take the ice more than 4 kg past the limit. |
+| The ice keeps its shape before a level begins and after the seals arrive. | Plates only turn and slide then. Once the seals are here, their places and the stars never change. | |
+| Each seal chooses the smallest free plate that can bear it, heaviest first. | All of it. A seal is left swimming only if every plate that could bear it went to a seal that's at least as heavy. | That no other sharing would seat more seals. |
+| No plate is counted for two seals. | No two seals get the same plate, and the sea never lists a plate twice. | That in a level, no seal's plate lies over the center of another seal's. |
+| The seals arrive on time, or when they're called. | A level's clock loses a tick for each tick of play, and they arrive when it runs out. They can be called in just when they all have a place. | |
+| Stars are earned as "How to play" says. | There are stars just when every seal has a place. The second comes just when all those places are 90% round, and the third just when the clock shows 20 or more. Recording a result never lowers a level's best. | |
+
+That a plate is made with a rim between none and full is checked on every call.
 
 In a season:
 
-| Rule | Proved | Only tested |
+| Rule | Proved | Also only tested |
 |-|-|-|
-| No plate is counted for two seals, and a resting seal's plate bears it. | Both, after every tick and every call, given each plate's kilos and roundness. A plate that has floated away is never in the sea again. | Measuring those. |
-| Each seal has one fate, and scores once at most. | No seal is dropped or has its leaving time changed, and one that has floated away or been lost stays so. The score is the kilos of those that floated away, and at the end of those still resting, doubled for a snug place. | That the page shows it. |
-| Seals leave, the ice changes, and then seals choose. | A seal floats away in the tick in which its 45 seconds are up. Just those whose plates no longer bear them, and those who arrive, choose. Each gets the smallest pancake that's free at its turn and bears it, or is lost for the right reason. Whether it's snug is settled then. | Nothing more. |
-| The only new thing that happens to a plate is leaving. | The plates of the seals that leave are taken out, and the rest have a tick that keeps to the table above. A taken plate never joins. | That a taken plate does grow, take knocks and snap, and that free ones still join. |
-| Parties come every 40 seconds, or when they're called. | The next clock starts at once. A party can be called in just when none of it would be lost, and that moves no other seal. The places that it's offered are free. | That the first clock starts at 40, and that the gold rings show those places. |
-| The number fixes the season. | Each party goes by the season's number and its own alone, and a tick at the briefing changes nothing. | The starting ice, the parties' sizes and weights, and which numbers are refused. |
-| Three losses end it. | It's over just when three or more are lost. After that, plates only turn and slide, and no fate or score changes. | That the result names the lost. |
-| The hint warns of a crack. | It warns just when a taken plate is cracking, and only says to call a party in if it can be. | That the page shows that, which can take 0.4 s, and the rest of the advice. |
-| A seal is warned of thin ice. | There's a warning just for each resting seal whose plate is less than 88% round or bears less than 1.1 times its weight, and none once the season is over. | Measuring the plate, and that the panel and the tags show the warnings. |
-| A spare is a free pancake that bears its seal. | That, and that it's neither another seal's spare nor a place that the party on its way would choose. It's the smallest such pancake, the heaviest seal gets its spare first, and a seal has none only if none is left. | That the dashed rings show the spares, and that the seals with spares could all slip at once with none lost. |
-| The best score stands. | It's only replaced by a higher one. | That the page saves it, and that a damaged one leaves the stars alone. |
+| No plate is counted for two seals, and a resting seal's plate bears it. | No two resting seals share a plate, and each one's plate bears it. The party on its way is never offered a taken plate. A plate that has floated away never comes back. | That the offered places, which have the gold rings and ×2 marks, are the ones that the party would choose, with a different plate for each seal. |
+| Each seal has one fate, and scores once at most. | No seal is dropped or has its leaving time changed, and one that has floated away or been lost stays so. The score is the kilos of those that floated away, and at the end of those still resting, doubled for a snug place. | |
+| Seals leave, the ice changes, and then seals choose. | A seal floats away as soon as its 45 seconds are up. A seal chooses just when it arrives, or when its plate no longer bears it. It gets the smallest pancake that's free at its turn and bears it, or is lost for the right reason. Whether its place is snug is settled then. | |
+| The only new thing that happens to a plate is leaving. | A plate leaves just when its seal floats away, and the rest keep to the table above. A taken plate never joins. | |
+| Parties come every 40 seconds, or when they're called. | The next clock starts at once. A party can be called in just when none of it would be lost, and that moves no other seal. | That the first clock starts at 40. |
+| The number fixes the season. | Who is in a party depends only on the season's number and the party's. Nothing changes at the briefing. | The starting ice, the parties' sizes and weights, and which numbers are refused. |
+| Three losses end it. | It's over just when three or more are lost. After that, plates only turn and slide, and no fate or score changes. | |
+| The hint warns of a crack. | It warns of a crack under a seal just when a taken plate has one. It only says to call a party in if it can be. | That it names the right seal, and all its other advice, which can be wrong (see REVIEWS.md). The page can take 0.4 s to show it. |
+| A seal is warned of thin ice. | A resting seal has a warning just while its plate is less than 88% round, or bears less than 1.1 times its weight. None has one once the season is over. | |
+| A spare is a free pancake that bears its seal. | That, and that it's neither another seal's spare nor offered to the party on its way. It's the smallest such pancake, the heaviest seal gets its spare first, and a seal has none only if none is left. | That the seals with spares could all slip at once with none lost. |
+| The best score stands. | It's only replaced by a higher one. | That a damaged one leaves the stars alone. |
+| Seasons don't change the levels, and warnings don't change a season. | Nothing. | Both, by a recorded game of each level, and the model players' recorded parties and scores. |
 
-That the levels play as they did before seasons is only tested, by one recorded game of each. That
-seasons play as they did before the warnings is only tested too, by the model players' recorded
-parties and scores.
+### How the rest is tested
 
-The proofs about a tick say what it may do, and a tick in which plates only drifted would meet them.
-They take floats as they are, and know no geometry. So the tests have an audit, which accounts for
-every plate, corner and event of a tick with its own plain measurements. It runs on every tick of
-all eight levels, in a calm, in a swell and in three random rhythms, on small generated seas, and
-through six whole seasons.
+An audit accounts for every plate, corner and event of a tick, with its own plain measurements. It
+runs on every tick of all eight levels, in a calm, in a swell and in three random rhythms, on small
+generated seas, and through six whole seasons.
+
 Model players show that every level can be won with three stars, and that only the first can be won
-by holding throughout. They begin at once, and the ice drifts while a person reads the briefing.
+by holding throughout. They begin at once, but the ice drifts while a person reads the briefing.
 After such a wait, they get The Great Sheet's three stars only about half the time.
 
-Nothing on the page is proved: not its keys, its storage or what it draws. Page tests play levels in
-Chromium, and compare the panel and the canvas's pixels with the same game worked out apart from the
-page. They do that for the first level's pups, and for a party of five weights in which some are
-left swimming, and for a season, whose tags and dashed rings are also read at 320 pixels. Others
-check that a held key presses no button that appears under it, and that the controls fit windows
-from 320 by 568 up, either way round. test/sound.mjs records the sound, and checks that there is
-some and that Mute stops it. Nobody has listened to it.
+Page tests play in Chromium, and compare the panel and the canvas's pixels with the same game worked
+out apart from the page. They do that for the first level's pups, for a party of five weights in
+which some are left swimming, and for a season, whose tags and dashed rings are also read at 320
+pixels wide. Others check that a held key presses no button that appears under it, and that the
+controls fit windows from 320 by 568 up, either way round. test/sound.mjs records the sound, and
+checks that there is some and that Mute stops it. Nobody has listened to it.
 
 ## Rules that the brief didn't give
 
