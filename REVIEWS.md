@@ -67,3 +67,63 @@ seconds of play.
   snapping a plate with no crack first, and naming the wrong seal in the hint's warning.
 
 Nobody listened to the sound, and only Chromium was tried.
+
+## 2027-01-09, second review, at 1d57fe4
+
+This one looked where the first didn't. It found three small bugs, all in the controls and the
+layout, and saw each on the built page in Chromium. It found none in the rules. The code is the same
+as at the first review, so those bugs are still open too.
+
+### Bugs, worst first
+
+1. **A second finger's tap on "Call them in" is lost if the first finger lifts before it.**
+   - Input: on a touch screen of 390 by 844, begin First Ice, and hold the swell with one finger
+     until "Call them in" turns gold. Put a second finger on that button, lift the first, and lift
+     the second 0.05 s later, as when rolling from one thumb to the other.
+   - Right: the seals come. README.md says that a second finger can call them in, and the button was
+     gold throughout.
+   - Seen: nothing happens, and the clock runs on until the button is tapped again. It's the same
+     whether the first finger held the button or the sea. If the second lifts first, they come.
+
+2. **Once a star has been won, the title screen doesn't fit a small phone held sideways.**
+   - Input: win First Ice, and reload in a window of 568 by 320.
+   - Right: it all shows, as it does before any star is won. README.md says that the controls fit
+     windows from 320 by 568 up, either way round.
+   - Seen: the buttons take three rows, and "How to play" runs 7 pixels off the bottom, though it can
+     still be pressed. The game's name and "2 of 24 stars" are wholly off the screen. At 568 by 481,
+     those two lose 9 pixels each. It fits at 640 by 360.
+
+3. **In a small window, the toolbar covers a seal that's on thin ice.**
+   - Input: follow the hint in season 8, as the page shows it, at 640 by 500, and look at 50 s.
+   - Right: every red or amber tag can be read, since the panel lists no resting seals there.
+   - Seen: the pup at the top is under the toolbar, and so is most of its red "!! 32 s". Only the "!!"
+     sticks out. The middle of a warning's tag is under the toolbar for 19 s of that game, and for
+     10 s at 667 by 481.
+   - It's like the first review's third bug, but with the toolbar in place of the hint. Of seasons 1
+     to 8, it happened in 7 and 8, and in none at 800 by 600.
+
+### For the owner to decide
+
+- **The page never tells of the ice limit,** and the hint asks for growth while there is none. Follow
+  the hint in season 96, as difficulty.tests does. From 103 s to 115 s it says "Let the calm grow and
+  join the ice", and no free plate gains a kilo or joins. A party arrives in that time, with no plate
+  large enough for its hooded seal. A stall of over 6 s came in 2 of seasons 1 to 120.
+- **A second finger can't back out of "Call them in".** While the first holds the swell, sliding the
+  second far off the button and lifting it there still calls the party in.
+- **Shortcuts go by the letter.** On a Russian layout, the P key doesn't pause. Caps Lock does no harm.
+
+### What else was tried
+
+- 320 games of the levels in random rhythms, from flutters to holds of 20 s, an hour's wait at each
+  level's briefing, and seasons 9,840 to 9,999 with an erratic player. Nothing panicked.
+- The same presses on the page and in the rules alone gave the same party and score, in season 96 at
+  5 and 60 frames a second, and in season 20 at 5.
+- Four minutes on the real clock, with sound on. Memory stayed near 5 MB, and sounds didn't pile up.
+- Quick presses of P, Enter held through Tab and dialogs, both mouse buttons at once, and the focus
+  after a pause or a restart. The swell never stuck.
+- The title, a season's briefing and result, and two verdicts, in 17 windows with touch and with a
+  mouse. Also a season in forced colors.
+- Saved stars and scores that were cut short or out of range. The page starts afresh without saying
+  so, and keeps the damaged text under another key. Stars for an unknown level are kept.
+
+Touches were emulated, nobody listened to the sound, and only Chromium was tried.
