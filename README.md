@@ -10,13 +10,6 @@ knock each other round and raise their rims, and the widest ones snap.
 
 It's written in Stet, whose pages are experimental. It has only been tried in Chromium.
 
-## An open question
-
-Should a plate with a gold ring, or another seal's spare, count as a spare too? By the words of the
-ticket on thin ice it would, but that counts one plate for two seals, so here it doesn't. The price
-is that a seal with a red tag may still find a place, at another seal's cost. In one count, of
-following the hint through seasons 1 to 20, that was so for 37% of the time that tags were red.
-
 ## How to play
 
 **Hold Space, the button or the sea** to raise the swell, and let go for calm. The swell takes three
@@ -83,8 +76,9 @@ These must always hold:
   and "spare: 72 kg" or "no spare".
 - **Its spare** is the smallest free pancake that can bear it, and has a thin dashed ring. Only
   seals on thin ice have spares.
-- **No plate is counted for two seals here either.** A plate with a gold ring isn't a spare, and no
-  two seals have the same one. The heaviest gets its spare first, and the earlier among equals.
+- **No plate is counted for two seals here either.** A plate with a gold ring, or another seal's
+  spare, isn't a spare, so a seal with a red tag may still find a place. The heaviest gets its spare
+  first, and the earlier among equals.
 - **The tag with its seconds** is amber and has "!" if it has a spare. If it has none, the tag is
   red and square, and has "!!". Either moves aside, if it has to, to stay clear of other seals' tags
   and inside the window's sides.
