@@ -32,6 +32,21 @@ test "a season's advice counts only the free plates" {
     == :grow(:ribbon)
 }
 
+// A season whose seas are as steep as a real one's, where a full swell snaps a pancake of 250 kg.
+fn season_among(plates: [Plate], resting: [Seal], next: [Seal]) -> Season {
+  season_on(sea_of(Weather { cold: 0.0 }, plates), resting.map(seal => [seal]), next)
+}
+
+test "two pups with one plate are told to snap it only if a full swell can" {
+  expect season_advice(season_among(pancakes([100]), [], [:pup, :pup])) == :grow(:pup)
+  expect season_advice(season_among(pancakes([300]), [], [:pup, :pup])) == :snap
+}
+
+test "a wide plate is no reason to snap if it's taken, or if its halves wouldn't serve" {
+  expect season_advice(season_among(pancakes([100, 300]), [:harp], [:pup, :pup])) == :grow(:pup)
+  expect season_advice(season_among(pancakes([100, 300]), [], [:harp, :pup, :pup])) == :grow(:pup)
+}
+
 test "a crack under a resting seal comes before any other advice, until it has healed" {
   // Its halves would still bear the pup, and the next party has its places.
   sea = sea_of(Weather { cold: 0.0, full_span: 105.0 }, pancakes([200]))

@@ -1,6 +1,7 @@
 // How far model players get in seasons 1 to 20. README.md gives these figures.
 import ./advice { season_advice }
 import ./almanac { SeasonNumber }
+import ./samples { width_of }
 import ./season { Season }
 
 fn begun(number: SeasonNumber) -> Season {
@@ -19,11 +20,18 @@ fn play_steadily(number: SeasonNumber, is_raised: Bool, calls_in: Bool) -> Seaso
   season
 }
 
-// It reads the hint as often as the page renews it, and does just what that says.
+fn has_wide_free_plate(season: Season) -> Bool {
+  taken = season.colony.taken()
+  season.sea.plates.any(plate => not taken.has(plate.id) and width_of(plate.outline) > 125.0)
+}
+
+// It reads the hint as often as the page renews it, and does just what that says. It also checks
+// that it's never asked for a snap in vain.
 fn follow_the_hint(number: SeasonNumber) -> Season {
   var season = begun(number)
   while season.phase() == :playing {
     hint = season_advice(season)
+    if hint == :snap { expect has_wide_free_plate(season) }
     if hint == :call_in { season.call_in() }
     for _ in 0..12 { _ = season.tick(hint is :round_off | :snap) }
   }
@@ -78,4 +86,11 @@ test "following the hint sees the eighth party arrive in at least half of the se
   reached = seasons.map(season => season.party_number).sorted()
   expect (long, reached[0], reached[10], reached[19]) == (15, 5, 9, 13)
   expect results(seasons) == following_the_hint
+}
+
+test "the hint asks for no snap in vain, in seasons that run short of wide plates" {
+  set_time_limit(120s)
+
+  reached = [20, 54, 67, 89].map(number => follow_the_hint(number).party_number)
+  expect reached[1] > 8 and reached[3] > 6
 }
