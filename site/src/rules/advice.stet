@@ -1,9 +1,11 @@
 // What the player had best do next.
 import ./game { Game }
 import ./plate { Plate }
+import ./sea { Sea }
 import ./seals { Party, Seal }
 import ./season { Season }
 import ./seating { Raft, seat }
+import ./swell { Swell }
 
 // `spare` is for a seal that's resting on a plate with a crack in it.
 pub type Advice = call_in | ease_off | spare(seal: Seal) | round_off | snap | grow(seal: Seal)
@@ -11,6 +13,9 @@ pub type Advice = call_in | ease_off | spare(seal: Seal) | round_off | snap | gr
 pub fn advice(game: Game) -> Advice {
   // It never says that everyone has a place unless it's so.
   claim if result == :call_in { game.has_room_for_all() }
+  claim if result == :snap {
+    any plate in game.sea.plates { is_worth_snapping(plate, game.sea, game.party) }
+  }
 
   advice_for(game.party, game.sea.plates, game.has_room_for_all())
 }
@@ -22,6 +27,13 @@ pub fn season_advice(season: Season) -> Advice {
     plate.strain > 0.0 and any guest in season.colony.guests { guest.plate() == plate.id }
   }
 
+  claim if result == :snap {
+    any plate in season.sea.plates {
+      is_worth_snapping(plate, season.sea, season.party)
+        and every guest in season.colony.guests { guest.plate() != plate.id }
+    }
+  }
+
   cracking = season.sea.plates.filter(plate => plate.strain > 0.0)
   for guest in season.colony.guests {
     if cracking.any(plate => guest.plate() == plate.id) { return :spare(guest.seal) }
@@ -30,6 +42,12 @@ pub fn season_advice(season: Season) -> Advice {
   taken = season.colony.taken()
   free = season.sea.plates.filter(plate => not taken.has(plate.id))
   advice_for(season.party, free, season.has_room_for_all())
+}
+
+// It's too wide to ride a full swell, and half of it would bear one of the party.
+spec fn is_worth_snapping(plate: Plate, sea: Sea, party: Party) -> Bool {
+  plate.outline.span > Swell { height: 1.0 }.safe_span(sea.weather.full_span)
+    and any seal in party.seals { plate.kilos() >= 2 * seal.kilos }
 }
 
 fn advice_for(party: Party, plates: [Plate], has_room_for_all: Bool) -> Advice {
