@@ -1,7 +1,6 @@
 // What the player had best do next.
 import ./game { Game }
 import ./plate { Plate }
-import ./sea { Sea }
 import ./seals { Party, Seal }
 import ./season { Season }
 import ./seating { Raft, seat }
@@ -14,10 +13,12 @@ pub fn advice(game: Game) -> Advice {
   // It never says that everyone has a place unless it's so.
   claim if result == :call_in { game.has_room_for_all() }
   claim if result == :snap {
-    any plate in game.sea.plates { is_worth_snapping(plate, game.sea, game.party) }
+    any plate in game.sea.plates {
+      is_worth_snapping(plate, game.sea.weather.full_span, game.party)
+    }
   }
 
-  advice_for(game.party, game.sea.plates, game.has_room_for_all())
+  advice_for(game.party, game.sea.plates, game.sea.weather.full_span, game.has_room_for_all())
 }
 
 // Those who are resting come first, and the party that's on its way can only have what's free.
@@ -29,7 +30,7 @@ pub fn season_advice(season: Season) -> Advice {
 
   claim if result == :snap {
     any plate in season.sea.plates {
-      is_worth_snapping(plate, season.sea, season.party)
+      is_worth_snapping(plate, season.sea.weather.full_span, season.party)
         and every guest in season.colony.guests { guest.plate() != plate.id }
     }
   }
@@ -41,17 +42,20 @@ pub fn season_advice(season: Season) -> Advice {
 
   taken = season.colony.taken()
   free = season.sea.plates.filter(plate => not taken.has(plate.id))
-  advice_for(season.party, free, season.has_room_for_all())
+  advice_for(season.party, free, season.sea.weather.full_span, season.has_room_for_all())
 }
 
 // It's too wide to ride a full swell, and half of it would bear one of the party.
-spec fn is_worth_snapping(plate: Plate, sea: Sea, party: Party) -> Bool {
-  plate.outline.span > Swell { height: 1.0 }.safe_span(sea.weather.full_span)
+spec fn is_worth_snapping(plate: Plate, full_span: F64, party: Party) -> Bool {
+  plate.outline.span > Swell { height: 1.0 }.safe_span(full_span)
     and any seal in party.seals { plate.kilos() >= 2 * seal.kilos }
 }
 
-fn advice_for(party: Party, plates: [Plate], has_room_for_all: Bool) -> Advice {
+fn advice_for(party: Party, plates: [Plate], full_span: F64, has_room_for_all: Bool) -> Advice {
   claim result is not :spare(_) and (result != :call_in or has_room_for_all)
+  claim if result == :snap {
+    any plate in plates { is_worth_snapping(plate, full_span, party) }
+  }
 
   hopes = seat(party, plates.map(once_rounded))
   for turn, hope in hopes {
@@ -62,7 +66,9 @@ fn advice_for(party: Party, plates: [Plate], has_room_for_all: Bool) -> Advice {
   left_out = party.seals[hopes.find(none) else return :round_off]
   for turn, hope in hopes {
     if hope is some(at) and can_spare_half(plates[at], party.seals[turn]) {
-      if can_spare_half(plates[at], left_out) { return :snap }
+      if can_spare_half(plates[at], left_out) and plates[at].outline.span > full_span {
+        return :snap
+      }
     }
   }
 

@@ -39,7 +39,7 @@ fn follow_the_hint(number: SeasonNumber) -> Season {
   season
 }
 
-// The party and the score that each season ended with, recorded before thin ice was shown.
+// The party and the score that each season ended with.
 const never_holding: List<(Int, Int)> = [
   (1, 0), (1, 0), (1, 0), (1, 0), (1, 0), (1, 0), (2, 0), (1, 0), (1, 0), (2, 0), (2, 0), (1, 0),
   (1, 0), (1, 0), (2, 0), (1, 0), (2, 0), (1, 0), (2, 0), (2, 0),
@@ -53,7 +53,7 @@ const always_holding: List<(Int, Int)> = [
 const following_the_hint: List<(Int, Int)> = [
   (10, 3950), (13, 6590), (7, 1980), (9, 3880), (12, 5360), (7, 2030), (11, 5260), (8, 3490),
   (12, 6170), (5, 990), (9, 2990), (8, 3070), (9, 3430), (9, 3170), (10, 4030), (6, 1560),
-  (10, 4510), (7, 2490), (9, 3270), (13, 6960),
+  (10, 4510), (7, 2490), (9, 3270), (10, 4470),
 ]
 
 fn results(seasons: [Season]) -> List<(Int, Int)> {
@@ -93,4 +93,24 @@ test "the hint asks for no snap in vain, in seasons that run short of wide plate
 
   reached = [20, 54, 67, 89].map(number => follow_the_hint(number).party_number)
   expect reached[1] > 8 and reached[3] > 6
+}
+
+// A letter for each 0.4 s of a game of season 20: h holds the swell, and c calls a party in.
+const recorded_presses =
+  ".....hhhhhhhhhhhhhhhhhhhhhhhhhhhhhhc......chhhchhhhhhhc...............hh.hhhhhhhhh.."
+    + ".hhchhhhhhh....hhhhhhh.....hhhhhhhh.....hhhhh..c...............hhhhhhhhhhhhhhhhhhhc."
+    + "........hhhhhhhh.hhhhhhhhhhhhh...hhhhhhc..hhhhhhhhhhhhhhhhhhhhhhhh...hhhhhhhhhhhhhhh"
+    + "hhhhhhhhhhhhhhhhhhh...hc...............................................hhhhhh..hhhhh"
+    + ".hhh.hhh..hhhhh.hhh..hhc...................hhhhhh..hhhhh.hh.hhh.hhh..hhhhh..c......."
+    + ".........................hhhhh......hh.......hhhhh..hhhhh..hhc......................"
+    + "............................hhhh.hhh..hhhh.hhh..hhhh.hhh.....hhh......hhhh..."
+
+test "the same presses give the party and the score that they gave before thin ice was shown" {
+  var season = begun(20)
+  for press in recorded_presses.chars {
+    if press == 'c' { season.call_in() }
+    for _ in 0..12 { _ = season.tick(press == 'h') }
+  }
+
+  expect season.phase() == :over and results([season]) == [(13, 6960)]
 }
