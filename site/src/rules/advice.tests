@@ -1,5 +1,5 @@
 import ./levels { Level }
-import ./sea { Weather, sea_of }
+import ./sea { Weather, sea_of, ticks_per_second }
 import ./season { calm_sea, pancakes, season_on }
 
 fn begun(level: Level) -> Game {
@@ -24,6 +24,36 @@ test "someone who only follows the advice, a little late, wins every level" {
   }
 
   expect game.has_room_for_all()
+}
+
+// It reads the hint as often as the page renews it, and does just what that says.
+fn follow_the_hint(level: Level, seconds_at_briefing: Int) -> Game {
+  var game = Game(level)
+  for _ in 0..seconds_at_briefing * ticks_per_second { _ = game.tick(false) }
+
+  game.begin()
+  while game.stage == :approaching {
+    hint = advice(game)
+    if hint == :call_in { game.call_in() }
+    for _ in 0..12 { _ = game.tick(hint is :round_off | :snap) }
+  }
+
+  game
+}
+
+test "following the hint wins every level, if it's begun at once" {
+  expect follow_the_hint(each(Level.all), 0).has_room_for_all()
+}
+
+test "following the hint sees a snap through while other plates crack, and so wins" {
+  (level, seconds) = each(
+    (Level.whole_colony, 9),
+    (Level.whole_colony, 10),
+    (Level.whole_colony, 13),
+    (Level.steep_seas, 12),
+    (Level.steep_seas, 29),
+  )
+  expect follow_the_hint(level, seconds).has_room_for_all()
 }
 
 test "a season's advice counts only the free plates" {
@@ -60,4 +90,35 @@ test "a crack under a resting seal comes before any other advice, until it has h
   for _ in 0..30 { _ = season.tick(false) }
 
   expect season_advice(season) == :call_in
+}
+
+// Each different piece of advice, as the swell is held until a plate snaps.
+fn advice_until_a_snap(take season: Season) -> List<Advice> {
+  var told: List<Advice> = [season_advice(season)]
+  while not season.tick(true).any(event => event is :snap(..)) {
+    if told.last() != season_advice(season) { told.push(season_advice(season)) }
+  }
+
+  told
+}
+
+test "a crack in another free plate doesn't stop the hint asking for a snap" {
+  // The hooded seal needs the whole of the smaller plate, and both crack.
+  expect advice_until_a_snap(season_among(pancakes([300, 500]), [], [:hooded, :pup, :pup]))
+    == [:snap]
+}
+
+test "a crack under a resting seal does stop it" {
+  expect advice_until_a_snap(season_among(pancakes([300, 310]), [:harp], [:pup, :pup]))
+    == [:snap, :spare(:harp)]
+}
+
+test "a party with a plate for each seal is warned when one that it needs cracks" {
+  expect advice_until_a_snap(season_among(pancakes([300, 310]), [], [:hooded, :pup]))
+    == [:call_in, :ease_off]
+}
+
+test "so is one that's short of plates, if none is worth snapping" {
+  expect advice_until_a_snap(season_among(pancakes([100, 300]), [], [:hooded, :pup, :pup]))
+    == [:grow(:pup), :ease_off]
 }
