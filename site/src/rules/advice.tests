@@ -1,6 +1,7 @@
+import random
 import ./levels { Level }
 import ./sea { Weather, sea_of, ticks_per_second }
-import ./season { calm_sea, pancakes, season_on }
+import ./season { calm_sea, pancakes, season_on, with_sea }
 
 fn begun(level: Level) -> Game {
   var game = Game(level)
@@ -121,4 +122,24 @@ test "a party with a plate for each seal is warned when one that it needs cracks
 test "so is one that's short of plates, if none is worth snapping" {
   expect advice_until_a_snap(season_among(pancakes([100, 300]), [], [:hooded, :pup, :pup]))
     == [:grow(:pup), :ease_off]
+}
+
+test "whichever free plates are cracking, it asks for a snap just if it would with none" (
+  seed: Int,
+) {
+  var rng = random.new(seed)
+  for _ in 0..20 {
+    // A plate's id is its size, so no two sizes are the same.
+    sizes = List.filled_by(1 + rng.below(5), at => 30 + 10 * rng.below(120) + at)
+    party = List.filled_by(2 + rng.below(5), _ => Seal.all[rng.below(Seal.all.size)])
+    whole = season_among(pancakes(sizes), List.filled(rng.below(2), Seal.pup), party)
+
+    var plates = whole.sea.plates
+    for edit plate in plates {
+      if rng.chance(0.5) and not whole.colony.taken().has(plate.id) { plate.bend(0.0, 0.5) }
+    }
+
+    cracked = with_sea(whole, sea_of(whole.sea.weather, plates))
+    expect (season_advice(cracked) == :snap) == (season_advice(whole) == :snap)
+  }
 }
