@@ -58,21 +58,24 @@ fn advice_for(party: Party, plates: [Plate], full_span: F64, has_room_for_all: B
   }
 
   hopes = seat(party, plates.map(once_rounded))
-  for turn, hope in hopes {
-    if hope is some(at) and is_at_risk(plates[at], party.seals[turn]) { return :ease_off }
-  }
+  left_out = hopes.find(none).map(turn => party.seals[turn])
 
-  if has_room_for_all { return :call_in }
-  left_out = party.seals[hopes.find(none) else return :round_off]
+  // A swell that's high enough to snap one plate cracks others, so a snap comes before a warning.
   for turn, hope in hopes {
-    if hope is some(at) and can_spare_half(plates[at], party.seals[turn]) {
-      if can_spare_half(plates[at], left_out) and plates[at].outline.span > full_span {
+    plate = plates[hope else continue]
+    if left_out is some(seal) and can_spare_half(plate, seal) {
+      if can_spare_half(plate, party.seals[turn]) and plate.outline.span > full_span {
         return :snap
       }
     }
   }
 
-  :grow(left_out)
+  for turn, hope in hopes {
+    if hope is some(at) and is_at_risk(plates[at], party.seals[turn]) { return :ease_off }
+  }
+
+  if has_room_for_all { return :call_in }
+  :grow(left_out else return :round_off)
 }
 
 // A guess at the pancake that a plate will become. A rough one loses about a third on the way.
