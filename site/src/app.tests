@@ -1,4 +1,6 @@
 import test_tabs { BrowserTab, becomes_true, css, role, wait }
+import ./rules/advice { advice }
+import ./rules/game { Game }
 import ./visits {
   begin_level, expect_controls_fit, expect_readable, first_level, is_raised, open_level,
   seconds_left, swell_button, visit, win,
@@ -236,4 +238,21 @@ test "the hint never says that everyone has a place unless they can be called in
       expect becomes_true(30s, () => tab.is_disabled("Call them in"))
     },
   )
+}
+
+test "the hint stops asking for a snap as soon as it has no reason to" {
+  tab = begin_level(3)
+  var game = Game(:great_sheet), asked = 0
+  game.begin()
+  tab.key_down("space")
+  for _ in 0..18 {
+    wait(500ms)
+    for _ in 0..15 { _ = game.tick(true) }
+
+    is_asking = tab.has_text(css(".hint"), "to snap a wide one")
+    expect is_asking == (advice(game) == :snap)
+    asked += Int(is_asking)
+  }
+
+  expect asked == 14
 }
