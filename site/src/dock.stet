@@ -77,7 +77,7 @@ view BeginButton() {
 view Helm() {
   live can_call = play.session.has_room_for_all()
   live party_number = play.session.party_number()
-  var hint = words.hint(play.session.advice())
+  var latest = play.session.advice()
 
   // Advice can change at every tick, which would be too fast to read. But it has to keep up with
   // the button that calls the seals in, and with who's coming.
@@ -85,10 +85,13 @@ view Helm() {
     restart on @can_call, @party_number
 
     loop {
-      @hint = words.hint(play.session.advice())
+      @latest = play.session.advice()
       await sleep(400ms)
     }
   }
+
+  // Nor may it ask for a snap once the plate that it meant has gone.
+  live hint = words.hint(if @latest == :snap { play.session.advice() } else { @latest })
 
   <p class="hint" role="status">{@hint}</p>
   <div class="buttons">
