@@ -1,11 +1,7 @@
 #!/usr/bin/env node
 // Listens to the built site, which a page test can't do. It plays the first level in Chromium on a
 // clock of its own, records the sound offline, and measures how loud that is.
-import { spawn } from "node:child_process";
-import { existsSync, mkdtempSync, readFileSync, rmSync } from "node:fs";
-import { createServer } from "node:http";
-import { tmpdir } from "node:os";
-import { join } from "node:path";
+import { runInPage } from "./chromium.mjs";
 
 // This runs in the page, ahead of the game's own script.
 function listen() {
@@ -73,56 +69,11 @@ function listen() {
     });
   }
 
-  addEventListener("load", async () => {
-    while (!button("Play")) await settle();
-    const report = await play().catch((error) => ({ error: error.stack }));
-
-    // A development build's content policy has no room for a fetch, but lets it load pictures.
-    new Image().src = `/report?${encodeURIComponent(JSON.stringify(report))}`;
-  });
+  return play;
 }
 
-const { promise: heard, resolve, reject } = Promise.withResolvers();
-const server = createServer((request, response) => {
-  const [path, query] = request.url.split("?");
-  const file = join(process.env.SITE, path == "/" ? "index.html" : path);
-  response.setHeader("content-type", path == "/" ? "text/html" : "text/javascript");
-  if (path == "/report") resolve(JSON.parse(decodeURIComponent(query)));
-  if (path == "/listen.js") return response.end(`(${listen})()`);
-  if (!existsSync(file)) return response.writeHead(404).end();
-  response.end(readFileSync(file, "utf8").replace("</title>", `$&<script src="/listen.js"></script>`));
-});
-await new Promise((done) => server.listen(0, "127.0.0.1", done));
-
-const profile = mkdtempSync(join(tmpdir(), "sound-"));
-const browser = spawn(process.env.CHROME_PATH ?? process.env.CHROME ?? "chromium", [
-  "--headless",
-  "--enable-logging=stderr",
-  "--window-size=500,400",
-  `--user-data-dir=${profile}`,
-  // Chromium's sandbox won't start for root.
-  ...(process.getuid?.() === 0 ? ["--no-sandbox"] : []),
-  `http://127.0.0.1:${server.address().port}/`,
-], { stdio: ["ignore", "ignore", "pipe"] }).on("error", reject);
-
-// Chromium's helpers share the pipe, so it only closes once none is left to write to the profile.
-let log = "";
-browser.stderr.on("data", (text) => (log += text));
-const closed = new Promise((done) => browser.on("close", done));
-closed.then(() => reject(new Error(`Chromium stopped:\n${log}`)));
-setTimeout(() => reject(new Error(`the page never reported:\n${log}`)), 120_000).unref();
-
-try {
-  const report = await heard;
-  if (report.error) throw new Error(report.error);
-  for (const { what, isHeard, peak } of report) {
-    const isRight = isHeard ? 0.005 < peak && peak < 1 : peak < 0.0001;
-    console.log(`${isRight ? "ok" : "FAILED"}: ${what} peaks at ${peak.toFixed(4)}`);
-    if (!isRight) process.exitCode = 1;
-  }
-} finally {
-  browser.kill();
-  await closed;
-  server.close();
-  rmSync(profile, { recursive: true, force: true });
+for (const { what, isHeard, peak } of await runInPage(listen)) {
+  const isRight = isHeard ? 0.005 < peak && peak < 1 : peak < 0.0001;
+  console.log(`${isRight ? "ok" : "FAILED"}: ${what} peaks at ${peak.toFixed(4)}`);
+  if (!isRight) process.exitCode = 1;
 }
