@@ -131,6 +131,14 @@ function watch() {
     return { what, seen, hidden: faults.length, first: faults[0] };
   }
 
+  // Any window from 320 by 568 up, either way round. Most are small, and every run draws the same.
+  let seed = 1;
+  function drawSize() {
+    const draw = () => (seed = seed * 48_271 % 2_147_483_647) / 2_147_483_647;
+    const sides = [320 + 600 * draw() ** 2, 568 + 900 * draw() ** 3].map(Math.floor);
+    return draw() < 0.3 ? sides : sides.reverse();
+  }
+
   return async function play() {
     takeOverTimers();
     await click("Mute");
@@ -142,6 +150,10 @@ function watch() {
       [8, 60, [640, 500]],
     ]) {
       games.push(await followTheHint(`season ${season} at ${size.join(" by ")}`, season, seconds, () => size));
+    }
+
+    for (const season of [2, 7]) {
+      games.push(await followTheHint(`season ${season} in drawn windows`, season, 90, drawSize));
     }
 
     return games;
