@@ -2,6 +2,7 @@
 import browser
 import page
 import ./drawing/camera { Frame }
+import ./drawing/room { Room }
 import ./drawing/scene { Scene }
 import ./play
 import ./rules/point { Point, point }
@@ -36,7 +37,10 @@ fn animate(canvas: HTMLCanvasElement) {
 
     events = play.advance(seconds)
     scene.advance(open_frame(), play.session, events, seconds, play.lag)
-    scene.draw(pen, fit_to_screen(canvas, pen), play.session, play.lag)
+
+    // Those ticks may have changed the hint, and so its size.
+    await next_draw()
+    scene.draw(pen, fit_to_screen(canvas, pen), controls(), play.session, play.lag)
   }
 }
 
@@ -45,6 +49,14 @@ fn open_frame() -> Frame {
   box = page.rect("#pool") else panic("the page has no pool")
   size = point(box.width, box.height)
   Frame { center: point(box.x, box.y) + size / 2.0, size }
+}
+
+// The panel, the toolbar and whatever is in the dock.
+fn controls() -> List<Room> {
+  document.query_selector_all("main > aside, main > nav, main > footer > *").map(control => {
+    box = control.get_bounding_client_rect()
+    Room.between(point(box.left, box.top), point(box.right, box.bottom))
+  })
 }
 
 // Gives the canvas the screen's own pixels, and returns its size in CSS pixels.

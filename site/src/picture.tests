@@ -8,7 +8,9 @@ import ./rules/plate { Plate }
 import ./rules/sea { ticks_per_second }
 import ./rules/season
 import ./rules/thin_ice
-import ./visits { begin_crowded, begin_level, begin_season, first_level }
+import ./visits {
+  begin_crowded, begin_level, begin_season, first_level, is_raised, open_season, visit,
+}
 
 with test_tabs
 
@@ -265,4 +267,28 @@ test "tags are amber or red on thin ice, and dashed rings go round the spares an
   }
 
   expect dashed.sorted() == [44, 60]
+}
+
+// test/tags.mjs checks that no warning is ever hidden, and this that one stays by its seal.
+test "on a phone held sideways, a red tag that the hint would cover stands just above it" {
+  set_time_limit(240s)
+
+  tab = visit(568, 320)
+  tab.set_frame_rate(5)
+  open_season(tab, 4)
+  tab.click("Begin")
+  for _ in 0..201 {
+    if tab.has_text(css(".hint"), "Call them in") { tab.press("c") }
+    if tab.has_text(css(".hint"), "Hold the swell") != is_raised(tab) {
+      if is_raised(tab) { tab.key_up("space") } else { tab.key_down("space") }
+    }
+
+    wait(400ms)
+  }
+
+  // The harp seal lies at the hint's top edge, 369 pixels from the left.
+  above = tab.bounding_box(css(".hint")).y - 2.5
+  expect [330.0, 355.0, 383.0, 408.0].map(
+    x => is_like(tab.color_at(css("canvas"), x, above), red_tag)
+  ) == [false, true, true, false]
 }

@@ -11,7 +11,6 @@ import ./ice { Pose }
 import ./pen { Pen, stroke_path, trace_line, trace_polygon }
 import ./room { Room }
 import ./swimmers
-import ./water { Bounds }
 
 const gold = "#ffc247"
 
@@ -87,29 +86,30 @@ fn choose_font(pen: Pen, zoom: F64) -> F64 {
   size
 }
 
-// Each is on a tag just below its seal. A phone has no other word of thin ice, so a warning stays
-// within the window's sides, and moves up or down until it's clear of the other tags.
+// Each is on a tag just below its seal. A phone has no other word of thin ice, so a warning moves
+// as far as it must to be inside the window, and clear of the controls and the other tags.
 pub fn draw_clocks(
   pen: Pen,
   season: Season,
   warnings: [Warning],
   poses: [Pose],
-  bounds: Bounds,
+  visible: Room,
+  controls: [Room],
   zoom: F64,
 ) {
   size = choose_font(pen, zoom)
-  var drawn = List<Room>()
+  var taken: List<Room> = controls
   for clock in clocks_of(season, warnings).sorted_by(clock => clock.footing != :safe) {
     spot = poses[clock.at].center + point(0.0, 44.0 * swimmers.size_of(clock.seal) + 0.6 * size)
     half = point(pen.measure_text(clock.text).width / 2.0 + 0.3 * size, 0.65 * size)
     var room = Room { center: spot, half }
-    if clock.footing != :safe {
-      room = room.between(bounds.low.x, bounds.high.x).clear_of(drawn)
-    }
+
+    // A window that's too small for the controls may have nowhere to move it to.
+    if clock.footing != :safe and room.clear_of(taken, visible) is some(clear) { room = clear }
 
     pen.line_cap = if clock.footing == :stranded { :square } else { :round }
     draw_tag(pen, clock.text, room.center, size, clock.footing.ground, clock.footing.ink)
-    drawn.push(room)
+    taken.push(room)
   }
 
   pen.line_cap = :round

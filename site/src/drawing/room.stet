@@ -1,32 +1,50 @@
-// The room that a tag takes up on the sea, and how it keeps out of the way of others.
-import ../rules/point { Point, point }
+// The room that a tag or a control takes up, and how a tag keeps out of the way of others.
+import ../rules/point { Point, distance, point }
 
 // `half` is half its width and half its height.
 pub data Room { center: Point, half: Point }
 
-// Two that were stacked edge to edge mustn't be taken to overlap because of rounding.
+// Two that were put edge to edge mustn't be taken to overlap because of rounding.
 const gap = 0.01
+
+pub fn Room.between(low: Point, high: Point) -> Room {
+  Room { center: low.mix(high, 0.5), half: (high - low) / 2.0 }
+}
 
 fn Room.overlaps(self, other: Room) -> Bool {
   (apart, reach) = ((@center - other.center).abs(), @half + other.half)
   apart.x < reach.x and apart.y < reach.y
 }
 
-pub fn Room.between(self, left: F64, right: F64) -> Room {
-  Room { ..self, center: point(max(left + @half.x, min(@center.x, right - @half.x)), @center.y) }
+fn Room.is_inside(self, other: Room) -> Bool {
+  (apart, reach) = ((@center - other.center).abs(), other.half - @half)
+  apart.x <= reach.x and apart.y <= reach.y
 }
 
-// Moves it up or down by as little as will do.
-pub fn Room.clear_of(self, others: [Room]) -> Room {
-  var heights: List<F64> = [@center.y]
+// Moves it by as little as will put it inside the window and clear of the others, if anything will.
+pub fn Room.clear_of(self, others: [Room], window: Room) -> Room? {
+  // Along each axis, it either stays where it is or ends up against an edge.
+  margin = point(gap, gap)
+  var stops: List<Point> = [@center]
+  stops.extend(window.on_both_sides(window.half - @half - margin))
   for other in others {
-    reach = @half.y + other.half.y + gap
-    heights.extend([other.center.y + reach, other.center.y - reach])
+    stops.extend(other.on_both_sides(other.half + @half + margin))
   }
 
-  heights
-      .sorted_by(y => (y - @center.y).abs())
-      .map(y => Room { ..self, center: point(@center.x, y) })
-      .first_where(room => not others.any(other => room.overlaps(other)))
-    else panic("there's always room below the lowest")
+  var nearest: Room? = none, least = F64.infinity()
+  for across in stops {
+    for down in stops {
+      room = Room { ..self, center: point(across.x, down.y) }
+      shift = distance(@center, room.center)
+      if shift < least
+          and room.is_inside(window)
+          and not others.any(other => room.overlaps(other)) {
+        (nearest, least) = (room, shift)
+      }
+    }
+  }
+
+  nearest
 }
+
+fn Room.on_both_sides(self, reach: Point) -> List<Point> { [@center + reach, @center - reach] }

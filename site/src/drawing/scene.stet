@@ -9,6 +9,7 @@ import ./herd { Herd }
 import ./ice { Pose }
 import ./labels
 import ./pen { Pen }
+import ./room { Room }
 import ./sky { sky_over }
 import ./spray { Spray }
 import ./swimmers
@@ -42,8 +43,9 @@ fn poses_of(sea: Sea, lag: F64) -> List<Pose> {
   sea.plates.map(plate => ice.pose_of(plate, swell, lag))
 }
 
-// `size` is the canvas's size in CSS pixels, and `lag` is the time since the game's last tick.
-pub fn Scene.draw(self, pen: Pen, size: Point, session: Session, lag: F64) {
+// `size` is the canvas's size and `controls` is what lies over it, both in CSS pixels. `lag` is the
+// time since the game's last tick.
+pub fn Scene.draw(self, pen: Pen, size: Point, controls: [Room], session: Session, lag: F64) {
   pen.save()
   pen.translate(@camera.center.x, @camera.center.y)
   pen.scale(@camera.zoom, @camera.zoom)
@@ -88,7 +90,11 @@ pub fn Scene.draw(self, pen: Pen, size: Point, session: Session, lag: F64) {
   for seal in seals.filter(seal => seal.is_on_ice()) { swimmers.draw_on_ice(pen, seal) }
 
   if session is :season(season) and not is_over {
-    labels.draw_clocks(pen, season, warnings, poses, bounds, @camera.zoom)
+    visible = Room.between(bounds.low, bounds.high)
+    covered = controls.map(
+      room => Room { center: @camera.to_sea(room.center), half: room.half / @camera.zoom }
+    )
+    labels.draw_clocks(pen, season, warnings, poses, visible, covered, @camera.zoom)
   }
 
   pen.restore()
