@@ -100,6 +100,39 @@ test "a tap calls the seals in, whatever is holding the swell" {
   expect tab.is_visible("The seals are here")
 }
 
+// First Ice on a phone, with a finger holding the swell, and "Call them in" gold.
+fn held_until_gold(target: Str) -> BrowserTab {
+  tab = first_level()
+  tab.resize(390, 844)
+  tab.finger_down(target, 20.0, if target == swell_button { 20.0 } else { 400.0 })
+  expect becomes_true(20s, () => tab.is_enabled("Call them in"))
+  tab
+}
+
+test "a second finger's tap calls the seals in, though the first finger lifts before it" {
+  set_time_limit(180s)
+
+  tab = held_until_gold(each(swell_button, css("canvas")))
+  tab.finger_down("Call them in", 20.0, 20.0, finger: 2)
+  tab.finger_up()
+  wait(50ms)
+  tab.finger_up(finger: 2)
+  expect tab.is_visible("The seals are here")
+}
+
+test "a lone finger that slides far off the gold button calls nobody, but its tap does" {
+  set_time_limit(120s)
+
+  tab = held_until_gold(swell_button)
+  tab.finger_up()
+  tab.finger_down("Call them in", 20.0, 20.0)
+  tab.finger_move("Call them in", -100.0, -300.0)
+  tab.finger_up()
+  expect not tab.is_visible("The seals are here")
+  tab.tap("Call them in")
+  expect tab.is_visible("The seals are here")
+}
+
 test "Enter holds the swell button, but the other mouse button doesn't" {
   tab = first_level()
   tab.key_down("enter")

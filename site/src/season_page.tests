@@ -205,6 +205,22 @@ test "one tap or one press calls in one party, and the swell can be held afterwa
   expect is_raised(tab)
 }
 
+test "a second finger's tap calls in one party of two, whichever finger lifts first" {
+  set_time_limit(240s)
+
+  tab = begin_season(29)
+  wait(12s)
+  tab.finger_down(swell_button, 20.0, 20.0)
+  wait(18s)
+  tab.finger_down("Call them in", 20.0, 20.0, finger: 2)
+  for finger in each([1, 2], [2, 1]) {
+    tab.finger_up(finger: finger)
+    wait(50ms)
+  }
+
+  expect heading(tab)[1] == "Party 2" and tab.is_enabled("Call them in")
+}
+
 // Does as the hint says, twice a second, until it starts with these words or the season ends.
 fn follow_the_hint(tab: BrowserTab, until: Str) -> Text? {
   loop {
