@@ -221,6 +221,36 @@ test "a second finger's tap calls in one party of two, whichever finger lifts fi
   expect heading(tab)[1] == "Party 2" and tab.is_enabled("Call them in")
 }
 
+test "a tap calls in just one party, wherever another finger is, and whenever it lands or lifts" {
+  set_time_limit(300s)
+
+  // By now there are places for the first five parties.
+  tab = begin_season(7)
+  wait(8s)
+  tab.key_down("space")
+  wait(22s)
+  tab.key_up("space")
+
+  other = each(none, swell_button, css("canvas"), css("aside"), "Call them in")
+  targets: List<Text?> = ["Call them in", other]
+  var party = 1
+  for landing in [[0, 1], [1, 0]] {
+    for lifting in [[0, 1], [1, 0]] {
+      for at in landing {
+        tab.finger_down(targets[at] else continue, 20.0 + 30.0 * F64(at), 10.0, finger: at + 1)
+      }
+
+      for at in lifting {
+        if targets[at] is not none { tab.finger_up(finger: at + 1) }
+      }
+
+      party += 1
+      expect heading(tab)[1] == "Party {party}" and tab.is_enabled("Call them in")
+      expect tab.is_focused(swell_button) and not is_raised(tab)
+    }
+  }
+}
+
 // Does as the hint says, twice a second, until it starts with these words or the season ends.
 fn follow_the_hint(tab: BrowserTab, until: Str) -> Text? {
   loop {
