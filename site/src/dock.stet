@@ -100,10 +100,13 @@ view Helm() {
   </div>
 }
 
-// A browser makes no click from a tap while another finger is down, so lifting has to call them in.
-// If a click does follow, it mustn't call in a season's next party too.
+// A browser makes no click from a tap that shared the screen with another finger, so lifting has to
+// call them in. If a click does follow, it mustn't call in a season's next party too.
 view CallButton(...button) {
   var has_called = false
+
+  // Two fingers on the button make one tap.
+  var last_to_land: Int? = none
 
   // A season goes on, and this button may now be disabled, so the swell's gets the focus back.
   fn call_in() {
@@ -113,8 +116,16 @@ view CallButton(...button) {
 
   <button
     class="call"
+    on.pointerdown={
+      @last_to_land = event.id
+
+      // Or a tap would take the focus from the swell's button, after the finger has lifted.
+      if event.touch { event.prevent_default() }
+    }
     on.pointerup={
-      @has_called = event.touch and play.is_raised
+      // While the swell is held, it may lift anywhere.
+      is_on_button = 0.0 <= event.x <= event.width and 0.0 <= event.y <= event.height
+      @has_called = event.touch and event.id == @last_to_land and (is_on_button or play.is_raised)
       if @has_called { call_in() }
     }
     on.click={if not @has_called or event.click_count == 0 { call_in() }}
