@@ -1,5 +1,6 @@
-import test_tabs { css, role, wait }
-import ./visits { begin_level, first_level, is_raised, seconds_left, visit, win }
+import test_tabs { BoundingBox, BrowserTab, css, role, wait }
+import ./rules/levels { Level }
+import ./visits { begin_level, first_level, is_inside, is_raised, seconds_left, visit, win }
 
 with test_tabs
 
@@ -168,4 +169,34 @@ test "the sound stays off after a reload" {
   expect tab.is_visible("Unmute")
   tab.press("m")
   expect tab.is_visible("Mute")
+}
+
+// The title screen, once the first few levels have been won with this many stars each.
+fn title_after(levels: Int, stars: Int) -> BrowserTab {
+  tab = visit()
+  won = Level.all[..levels].map(level => "\"{level.name}\":{stars}").join(",")
+  tab.store(:local, "progress", `{"stars":{` + won + "}}")
+  tab.reload()
+  expect tab.texts(css("section small"))
+    == if levels == 0 { [] } else { ["{levels * stars} of 24 stars"] }
+  tab
+}
+
+fn expect_title_shows(tab: BrowserTab, width: Int, height: Int) {
+  tab.resize(width, height)
+  screen = BoundingBox { x: 0.0, y: 0.0, width: F64(width), height: F64(height) }
+  toolbar = tab.bounding_box(css("nav"))
+  parts = tab.bounding_boxes(css("section :is(h1, p, button, small)"))
+  expect parts.size >= 6
+    and parts.all(part => is_inside(part, screen) and not part.overlaps(toolbar))
+}
+
+test "the whole title screen shows on a small phone, with or without stars" {
+  set_time_limit(120s)
+
+  (levels, stars) = each((0, 0), (1, 2), (8, 3))
+  tab = title_after(levels, stars)
+  for (width, height) in [(568, 320), (568, 481), (320, 568)] {
+    expect_title_shows(tab, width, height)
+  }
 }
