@@ -1,6 +1,9 @@
+import random
 import test_tabs { BoundingBox, BrowserTab, css, role, wait }
 import ./rules/levels { Level }
-import ./visits { begin_level, first_level, is_inside, is_raised, seconds_left, visit, win }
+import ./visits {
+  begin_level, first_level, is_inside, is_raised, seconds_left, visit, win, windows,
+}
 
 with test_tabs
 
@@ -198,5 +201,21 @@ test "the whole title screen shows on a small phone, with or without stars" {
   tab = title_after(levels, stars)
   for (width, height) in [(568, 320), (568, 481), (320, 568)] {
     expect_title_shows(tab, width, height)
+  }
+}
+
+test "the whole title screen shows in any window, whatever has been won" {
+  set_time_limit(240s)
+
+  (levels, stars) = each((0, 0), (7, 3), (8, 3))
+  tab = title_after(levels, stars)
+  for (width, height) in windows() { expect_title_shows(tab, width, height) }
+
+  // Lines also wrap between those sizes, and most of all in small windows.
+  var rng = random.new(levels)
+  for _ in 0..30 {
+    (short, long) = (320 + rng.below(1 + rng.below(400)), 568 + rng.below(1 + rng.below(600)))
+    expect_title_shows(tab, long, short)
+    expect_title_shows(tab, short, long)
   }
 }

@@ -92,18 +92,21 @@ pub fn begin_crowded(number: Int) -> BrowserTab {
   tab
 }
 
-// Tries windows from the smallest phone's up, on both sides of each size where the styles change.
+// Windows from the smallest phone's up, on both sides of each size where the styles change.
+pub fn windows() -> List<(Int, Int)> {
+  [320, 360, 568, 667, 760, 761, 900]
+    .flat_map(width => [320, 375, 480, 481, 568, 601, 1000].map(height => (width, height)))
+    .filter(((width, height)) => max(width, height) >= 568)
+}
+
 pub fn expect_controls_fit(tab: BrowserTab) {
-  for width in [320, 360, 568, 667, 760, 761, 900] {
-    for height in [320, 375, 480, 481, 568, 601, 1000] {
-      if max(width, height) < 568 { continue }
-      tab.resize(width, height)
-      (panel, toolbar) = (tab.bounding_box(css("aside")), tab.bounding_box(css("nav")))
-      for box in tab.bounding_boxes(css("footer :is(section, p, h2, button)")) {
-        expect box.x >= 0.0 and box.x + box.width <= F64(width)
-        expect box.y >= 0.0 and box.y + box.height <= F64(height)
-        expect not box.overlaps(panel) and not box.overlaps(toolbar)
-      }
+  for (width, height) in windows() {
+    tab.resize(width, height)
+    (panel, toolbar) = (tab.bounding_box(css("aside")), tab.bounding_box(css("nav")))
+    for box in tab.bounding_boxes(css("footer :is(section, p, h2, button)")) {
+      expect box.x >= 0.0 and box.x + box.width <= F64(width)
+      expect box.y >= 0.0 and box.y + box.height <= F64(height)
+      expect not box.overlaps(panel) and not box.overlaps(toolbar)
     }
   }
 }
