@@ -29,7 +29,10 @@ main {
 @media (max-height: 600px) {
   main { grid-template-columns: 15.5rem minmax(0, 1fr); }
 }
-main.title { grid-template-columns: min(31rem, 46vw) minmax(0, 1fr); }
+
+/* In a column narrower than this, the title wraps into more lines than a low window has room for. */
+main.title { grid-template-columns: clamp(21rem, 46vw, 31rem) minmax(0, 1fr); }
+
 canvas { position: absolute; inset: 0; z-index: -1; width: 100%; height: 100%; touch-action: none; }
 #pool { grid-area: pool; margin-top: 0.6rem; pointer-events: none; }
 
