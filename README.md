@@ -23,6 +23,22 @@ are eight levels. Each has a star for seating everyone, and two more on top of t
 place is 90% round, and one if the clock still shows 20 seconds or more. The browser keeps your
 best. P pauses and resumes, and `?` lists the other keys.
 
+### The hint
+
+The hint is a guess, and following it needn't always win. It keeps to two rules about snapping:
+
+- **It only asks for a snap when a full swell can snap a free plate** whose halves would serve. If
+  there are too few plates and none is that wide, it says to let the calm grow and join the ice.
+- **It sees a snap through.** While it has reason to ask for one, it goes on asking, even if another
+  free plate is cracking. A crack under a resting seal still comes before all other advice.
+
+The page renews it every 0.4 s, but takes a request for a snap away as soon as the advice changes.
+
+To follow the hint is to read it every 0.4 s, call the party in if it says so, and hold just while it
+says "Hold the swell". Tests check that this wins every level that's begun at once, and the last two
+after some waits at the briefing. In a run by hand, it won all eight after each wait of 0 to 30 whole
+seconds. Its figures for seasons are under "How hard it is".
+
 ## A season
 
 A season is party after party on one sea, for a score. It earns no stars.
@@ -80,8 +96,10 @@ These must always hold:
   spare, isn't a spare, so a seal with a red tag may still find a place. The heaviest gets its spare
   first, and the earlier among equals.
 - **The tag with its seconds** is amber and has "!" if it has a spare. If it has none, the tag is
-  red and square, and has "!!". Either moves aside, if it has to, to stay clear of other seals' tags
-  and inside the window's sides.
+  red and square, and has "!!".
+- **A red or amber tag is never hidden by the controls,** in any window that they fit. From its spot
+  just below its seal, it moves by as little as puts it wholly in the window, and clear of the hint,
+  the buttons, the toolbar, the panel and other seals' tags. A tag with no warning doesn't move.
 - **It's only information,** and follows the ice tick by tick. Nothing is reserved, so a seal that
   slips still takes the smallest free pancake that bears it, even one with a gold ring or another
   seal's spare. None of it shows in a level, or once a season is over.
@@ -98,8 +116,9 @@ each one after it about 30 kg more. Over seasons 1 to 20:
 | Follows the hint, reading it every 0.4 s | The eighth or later in 15. The least is the fifth, the median the ninth, and the most the thirteenth |
 
 A test checks those figures, and each season's party and score. In runs by hand, following the hint
-on the page itself reached the eighth in 16, and following it without ever calling a party in did so
-in 13.
+on the page itself, just as it's renewed, gave the same parties and scores. Holding the swell where
+it says to call a party in reached the eighth in 13. Over seasons 1 to 150, following it reached the
+eighth in 124: the least was the fourth, the median the ninth, and the most the twenty-first.
 
 ## The rules that it keeps
 
@@ -125,6 +144,7 @@ The game moves in ticks, 30 to a second. Three gaps run through all the proofs:
 | No plate is counted for two seals. | No two seals get the same plate, and the sea never lists a plate twice. | That in a level, no seal's plate lies over the center of another seal's. |
 | The seals arrive on time, or when they're called. | A level's clock loses a tick for each tick of play, and they arrive when it runs out. They can be called in just when they all have a place. | |
 | Stars are earned as "How to play" says. | There are stars just when every seal has a place. The second comes just when all those places are 90% round, and the third just when the clock shows 20 or more. Recording a result never lowers a level's best. | |
+| The hint never asks for a snap in vain. | In a level or a season, it only asks when some free plate is too wide for a full swell, and has at least twice the kilos of one of the party. | That it does ask when it should, that the halves would serve the seal that's left out, and that a crack in a free plate doesn't stop it asking. |
 
 That a plate is made with a rim between none and full is checked on every call.
 
@@ -139,11 +159,11 @@ In a season:
 | Parties come every 40 seconds, or when they're called. | The next clock starts at once. A party can be called in just when none of it would be lost, and that moves no other seal. | That the first clock starts at 40. |
 | The number fixes the season. | Who is in a party depends only on the season's number and the party's. Nothing changes at the briefing. | The starting ice, the parties' sizes and weights, and which numbers are refused. |
 | Three losses end it. | It's over just when three or more are lost. After that, plates only turn and slide, and no fate or score changes. | |
-| The hint warns of a crack. | It warns of a crack under a seal just when a taken plate has one. It only says to call a party in if it can be. | That it names the right seal, and all its other advice, which can be wrong (see REVIEWS.md). The page can take 0.4 s to show it. |
+| The hint warns of a crack. | It warns of a crack under a seal just when a taken plate has one. It only says to call a party in if it can be. | That it names the right seal, and the rest of its advice, which can be wrong (see REVIEWS.md). The page can take 0.4 s to show it. |
 | A seal is warned of thin ice. | A resting seal has a warning just while its plate is less than 88% round, or bears less than 1.1 times its weight. None has one once the season is over. | |
 | A spare is a free pancake that bears its seal. | That, and that it's neither another seal's spare nor offered to the party on its way. It's the smallest such pancake, the heaviest seal gets its spare first, and a seal has none only if none is left. | That the seals with spares could all slip at once with none lost. |
 | The best score stands. | It's only replaced by a higher one. | That a damaged one leaves the stars alone. |
-| Seasons don't change the levels, and warnings don't change a season. | Nothing. | Both, by a recorded game of each level, and the model players' recorded parties and scores. |
+| Seasons don't change the levels, and warnings don't change a season. | Nothing. | Both, by a recorded game of each level and of one season, and the model players' recorded parties and scores. |
 
 ### How the rest is tested
 
@@ -158,9 +178,14 @@ After such a wait, they get The Great Sheet's three stars only about half the ti
 Page tests play in Chromium, and compare the panel and the canvas's pixels with the same game worked
 out apart from the page. They do that for the first level's pups, for a party of five weights in
 which some are left swimming, and for a season, whose tags and dashed rings are also read at 320
-pixels wide. Others check that a held key presses no button that appears under it, and that the
-controls fit windows from 320 by 568 up, either way round. test/sound.mjs records the sound, and
-checks that there is some and that Mute stops it. Nobody has listened to it.
+pixels wide. Others check that a held key presses no button that appears under it, that a tap calls
+in one party whatever a second finger does, and that the controls and the title screen fit windows
+from 320 by 568 up, either way round. The touches are emulated.
+
+test/tags.mjs follows the hint through seasons, in small windows and in ones of random sizes, and
+checks in every frame that no red or amber tag is hidden. That a tag moves no farther than it must is
+tested against a grid of spots. test/sound.mjs records the sound, and checks that there is some and
+that Mute stops it. Nobody has listened to it.
 
 ## Rules that the brief didn't give
 
@@ -181,7 +206,8 @@ checks that there is some and that Mute stops it. Nobody has listened to it.
 - **"20 seconds to spare" goes by the clock,** which rounds up. So 19.03 seconds is enough, and
   nobody who sees 20 is refused the star.
 - **The ice keeps its shape before a level begins and after its seals arrive.**
-- **A second finger can call the seals in,** but the toolbar only takes a tap once the first is up.
+- **A tap on the gold button calls in exactly one party,** whichever finger lifts first, and two
+  fingers on it make one tap. The toolbar only takes a tap once the first finger is up.
 
 ## The code
 

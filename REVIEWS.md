@@ -1,5 +1,8 @@
 # Reviews
 
+The six bugs of these two reviews have been fixed, and README.md's open question settled. The rest of
+what they left for the owner to decide is still open.
+
 ## 2027-01-09, at ebcfdbf
 
 Three bugs, each seen on the built page in Chromium. No proved rule was seen to break.

@@ -112,6 +112,7 @@ function watch() {
     const faults = [];
     for (let ms = 0; ms < 1000 * seconds && document.querySelector("#swell"); ms += frameMs) {
       if (ms % readingMs == 0) {
+        // Calling a party in renews the hint, so it's read again.
         if (hintSays("Call them in")) await click("Call them in");
         sendKey(hintSays("Hold the swell") ? "keydown" : "keyup", " ");
         await settle();
