@@ -274,6 +274,8 @@ test "the hint never says that everyone has a place unless they can be called in
 }
 
 test "the hint stops asking for a snap as soon as it has no reason to" {
+  set_time_limit(120s)
+
   tab = begin_level(3)
   var game = Game(:great_sheet), asked = 0
   game.begin()

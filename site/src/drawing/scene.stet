@@ -91,9 +91,11 @@ pub fn Scene.draw(self, pen: Pen, size: Point, controls: [Room], session: Sessio
 
   if session is :season(season) and not is_over {
     visible = Room.between(bounds.low, bounds.high)
-    covered = controls.map(
-      room => Room { center: @camera.to_sea(room.center), half: room.half / @camera.zoom }
-    )
+    covered = controls.map(room => Room {
+      center: @camera.to_sea(room.center),
+      half: room.half / @camera.zoom,
+    })
+
     labels.draw_clocks(pen, season, warnings, poses, visible, covered, @camera.zoom)
   }
 
