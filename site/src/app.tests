@@ -2,8 +2,8 @@ import test_tabs { BrowserTab, becomes_true, css, role, wait }
 import ./rules/advice { advice }
 import ./rules/game { Game }
 import ./visits {
-  begin_level, expect_controls_fit, expect_readable, first_level, is_raised, open_level,
-  seconds_left, swell_button, visit, win,
+  begin_level, expect_controls_fit, expect_readable, first_level, follow_the_hint, is_raised,
+  open_level, seconds_left, swell_button, visit, win,
 }
 
 with test_tabs
@@ -61,6 +61,45 @@ test "doing nothing leaves everyone swimming, and the level can be played again"
     and not tab.is_visible("Next level")
   tab.click("Play again")
   expect seconds_left(tab) == 60 and tab.is_visible("Begin")
+}
+
+test "one seal that's left swimming costs all the stars, though the others have their places" {
+  set_time_limit(180s)
+
+  tab = begin_level(4)
+  wait(15s)
+  tab.key_down("space")
+  wait(63s)
+  expect tab.texts(css(".name")) == ["Bearded seal", "Harp seal", "Ringed seal", "Pup"]
+  expect tab.texts(css(".place"))
+    == ["left swimming", "151 kg pancake", "61 kg pancake", "47 kg pancake"]
+  expect tab.is_visible("1 seal is still swimming") and tab.is_visible(role(:img, "0 of 3 stars"))
+}
+
+test "winning the last level offers all the levels, and no next one" {
+  set_time_limit(240s)
+
+  tab = begin_level(8)
+  _ = follow_the_hint(tab, until: "Everyone has a place")
+  tab.press("c")
+  wait(3s)
+  expect tab.texts(css("footer h2")) == ["The whole colony is asleep"]
+  expect tab.texts(css("footer button")) == ["All levels", "Play again"]
+  tab.click("All levels")
+  expect tab.is_visible(role(:dialog, "Choose a level"))
+}
+
+// A page test can't read an element's color, so test/clock.mjs checks that late means coral.
+test "the clock is marked as late for its last 10 seconds, but not once the seals are here" {
+  set_time_limit(180s)
+
+  tab = first_level()
+  wait(49.5s)
+  expect seconds_left(tab) == 11 and tab.count(css(".late")) == 0
+  wait(1s)
+  expect seconds_left(tab) == 10 and tab.count(css(".countdown.late")) == 1
+  wait(10s)
+  expect tab.is_visible("The seals are here") and tab.count(css(".late")) == 0
 }
 
 test "the swell stays up until the last thing that holds it lets go" {

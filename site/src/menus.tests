@@ -117,6 +117,15 @@ test "starting over resets the clock, and calling too soon does nothing" {
   expect seconds_left(tab) == 60 and tab.is_focused("Begin")
 }
 
+test "R brings back the briefing of the level that's being played" {
+  tab = begin_level(2)
+  wait(3.5s)
+  expect seconds_left(tab) == 57
+  tab.press("r")
+  expect tab.texts(css("h1")) == ["Mothers"] and seconds_left(tab) == 60
+  expect tab.has_text(css(".notice"), "too small for the mothers") and tab.is_visible("Begin")
+}
+
 test "the keys for a level do nothing on the title screen" {
   tab = visit()
   for key in ["c", "p", "r"] { tab.press(key) }

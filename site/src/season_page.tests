@@ -3,8 +3,8 @@ import test_tabs { BrowserTab, css, role, wait }
 import ./rules/almanac { parse_number }
 import ./rules/season { Season, played }
 import ./visits {
-  begin_crowded, begin_season, expect_controls_fit, expect_readable, is_raised, number_field,
-  open_season, seconds_left, swell_button, visit,
+  begin_crowded, begin_season, expect_controls_fit, expect_readable, follow_the_hint, is_raised,
+  number_field, open_level, open_season, seconds_left, swell_button, visit,
 }
 
 with test_tabs
@@ -48,6 +48,18 @@ test "anything but a number from 1 to 9999 is refused, however the season is beg
   expect heading(tab)[0] == "Season 9999" and seconds_left(tab) == 39
 }
 
+test "a refused number leaves the last good one's season, and spaces and zeros are accepted" {
+  tab = visit()
+  open_season(tab, 7)
+  tab.press_in(number_field, "x")
+  expect tab.value(number_field) == "7x" and heading(tab)[0] == "Season 7"
+  expect tab.texts(role(:alert)) == ["Type a whole number from 1 to 9999."]
+  tab.type(number_field, " 042 ")
+  tab.click("Begin")
+  wait(1.5s)
+  expect heading(tab)[0] == "Season 42" and seconds_left(tab) == 39
+}
+
 test "typing in the number's field sets off no shortcut" {
   tab = visit()
   open_season(tab, 42)
@@ -68,6 +80,19 @@ test "Start over keeps the number, and P pauses a season and resumes it" {
   tab.click("Start over")
   expect tab.value(number_field) == "42" and heading(tab)[0] == "Season 42"
   expect seconds_left(tab) == 40
+}
+
+test "R brings back a season's briefing, with its number" {
+  tab = begin_season(42)
+  wait(3.5s)
+  expect seconds_left(tab) == 37
+  tab.press("r")
+  expect tab.value(number_field) == "42" and seconds_left(tab) == 40
+  expect tab.texts(css(".notice p")) == [
+    "A party arrives every 40 seconds. Each seal rests for 45, floats away on its plate, and "
+      + "scores its kilos. A snug place, up to 1½ times its weight, scores ×2. A seal with no "
+      + "place is lost, and three lost end the season. Its number fixes the ice and the parties.",
+  ]
 }
 
 fn rows_for(season: Season) -> List<Text> {
@@ -251,20 +276,6 @@ test "a tap calls in just one party, wherever another finger is, and whenever it
   }
 }
 
-// Does as the hint says, twice a second, until it starts with these words or the season ends.
-fn follow_the_hint(tab: BrowserTab, until: Str) -> Text? {
-  loop {
-    hint = copy try tab.texts(css(".hint")).first()
-    if hint.starts_with(until) { return hint }
-    if hint.contains("Call them in") { tab.press("c") }
-    if hint.contains("Hold the swell") != is_raised(tab) {
-      if is_raised(tab) { tab.key_up("space") } else { tab.key_down("space") }
-    }
-
-    wait(500ms)
-  }
-}
-
 test "the hint warns when the plate under a seal is cracking" {
   set_time_limit(240s)
 
@@ -368,6 +379,22 @@ test "a season that's started over isn't recorded, but the first that's finished
   wait(41s)
   tab.click("Start over")
   expect tab.texts(css(".best")) == ["Best score: 0, in season 42"]
+}
+
+test "a season that's left for a level isn't recorded, whatever it had scored" {
+  set_time_limit(240s)
+
+  tab = begin_season(42)
+  wait(12s)
+  tab.key_down("space")
+  wait(74s)
+  expect tally(tab)[0] == "Score 300"
+  tab.key_up("space")
+  open_level(tab, 1)
+  expect tab.texts(css("h1")) == ["First Ice"]
+  tab.reload()
+  tab.click("Season")
+  expect tab.texts(css(".best")) == ["No best score yet"]
 }
 
 test "the stars still load when the saved score is damaged" {

@@ -47,6 +47,20 @@ pub fn begin_level(number: Int) -> BrowserTab {
   tab
 }
 
+// Does as the hint says, twice a second, until it starts with these words or the play is over.
+pub fn follow_the_hint(tab: BrowserTab, until: Str) -> Text? {
+  loop {
+    hint = copy try tab.texts(css(".hint")).first()
+    if hint.starts_with(until) { return hint }
+    if hint.contains("Call them in") { tab.press("c") }
+    if hint.contains("Hold the swell") != is_raised(tab) {
+      if is_raised(tab) { tab.key_up("space") } else { tab.key_down("space") }
+    }
+
+    wait(500ms)
+  }
+}
+
 pub fn is_inside(inner: BoundingBox, outer: BoundingBox) -> Bool {
   outer.x <= inner.x
     and inner.x + inner.width <= outer.x + outer.width

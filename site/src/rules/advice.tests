@@ -1,4 +1,5 @@
 import random
+import ../words
 import ./levels { Level }
 import ./sea { Weather, sea_of, ticks_per_second }
 import ./season { calm_sea, pancakes, season_on, with_sea }
@@ -91,6 +92,31 @@ test "a crack under a resting seal comes before any other advice, until it has h
   for _ in 0..30 { _ = season.tick(false) }
 
   expect season_advice(season) == :call_in
+}
+
+// Holds the swell until these plates, and no others, have cracks, and returns the hint's words.
+fn hint_once_cracked(edit season: Season, ids: [Int]) -> Text {
+  while season.sea.plates.filter(plate => plate.strain > 0.0).map(plate => plate.id) != ids {
+    expect not season.tick(true).any(event => event is :snap(..))
+  }
+
+  words.hint(season_advice(season))
+}
+
+test "the hint names the seal whose plate is cracking, and not the one that came first" {
+  var season = season_among(pancakes([40, 300]), [:pup, :harp], [])
+  expect season.colony.taken() == [40, 300]
+  expect hint_once_cracked(edit season, [300])
+    == "The plate under a harp seal is cracking. Let go for a moment!"
+}
+
+test "once two seals' plates are cracking, the hint names the one that came first" {
+  var season = season_among(pancakes([300, 310]), [:pup, :harp], [])
+  expect season.colony.taken() == [300, 310]
+  expect hint_once_cracked(edit season, [310])
+    == "The plate under a harp seal is cracking. Let go for a moment!"
+  expect hint_once_cracked(edit season, [300, 310])
+    == "The plate under a pup is cracking. Let go for a moment!"
 }
 
 // Each different piece of advice, as the swell is held until a plate snaps.
