@@ -1,5 +1,5 @@
 import test_tabs { BrowserTab, becomes_true, css, role, wait }
-import ./rules/advice { advice }
+import ./rules/advice { level_advice }
 import ./rules/game { Game }
 import ./visits {
   begin_level, expect_controls_fit, expect_readable, first_level, follow_the_hint, is_raised,
@@ -241,7 +241,7 @@ test "the last level's weights and the swell's caption can be read on the smalle
   }
 }
 
-test "at every stage and in any window, the controls are on the screen and cover no others" {
+test "in every phase and in any window, the controls are on the screen and cover no others" {
   set_time_limit(240s)
 
   tab = visit()
@@ -324,7 +324,7 @@ test "the hint stops asking for a snap as soon as it has no reason to" {
     for _ in 0..15 { _ = game.tick(true) }
 
     is_asking = tab.has_text(css(".hint"), "to snap a wide one")
-    expect is_asking == (advice(game) == :snap)
+    expect is_asking == (level_advice(game) == :snap)
     asked += Int(is_asking)
   }
 

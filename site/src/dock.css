@@ -1,4 +1,4 @@
-/* Its height is the same at every stage, so that the ice doesn't move when it changes. */
+/* Its height is the same in every phase, so that the ice doesn't move when it changes. */
 footer {
   grid-area: dock;
   display: grid;

@@ -1,4 +1,4 @@
-// The controls along the bottom, which change with the stage of the game.
+// The controls along the bottom, which change with the phase of the game.
 import icons { Icon }
 import ./play
 import ./rules/almanac { last_season }

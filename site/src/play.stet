@@ -102,7 +102,7 @@ fn greet_newcomers(season: Season) {
 }
 
 fn greet_party(game: Game) {
-  if game.stage != :arrived { return }
+  if game.phase != :over { return }
   sound.play_arrival(game.places().count(place => place is not none))
   (level, stars) = (game.level, game.stars().count())
   @progress.change(saved => saved.record(level, stars))

@@ -18,7 +18,7 @@ const gold = "#ffc247"
 pub data Label { at: Int, text: Text, guest: Seal?, is_snug: Bool = false }
 
 // A plate that's too small for anyone is left blank.
-pub fn labels_for(game: Game) -> List<Label> {
+pub fn level_labels(game: Game) -> List<Label> {
   lightest = game.party.seals.last() else return []
   places = game.places()
   var labels = List<Label>()

@@ -2,7 +2,7 @@ import ../rules/season { calm_sea, season_on }
 import ../rules/thin_ice { ovals, resting_on, warnings }
 
 test "each plate that a seal would choose has that seal's face, and crumbs have no number" {
-  labels = labels_for(Game.showcase())
+  labels = level_labels(Game.showcase())
   chosen = labels.filter_map(label => (label.at, try label.guest))
 
   // These are the positions of the sizes in `finished_sea`, which has 14 plates of 30 kg or more.
@@ -13,7 +13,7 @@ test "each plate that a seal would choose has that seal's face, and crumbs have 
 
 test "a plate's number is its size" {
   // The sheet is made to bear 2,600 kg, and the number is rounded down.
-  expect labels_for(Game(:great_sheet)).map(label => label.text)[0] is "2599" | "2600"
+  expect level_labels(Game(:great_sheet)).map(label => label.text)[0] is "2599" | "2600"
 }
 
 test "in a season, only free plates have numbers and rings, and a snug place is marked" {

@@ -73,7 +73,7 @@ pub fn Scene.draw(self, pen: Pen, size: Point, controls: [Room], session: Sessio
   is_over = session.phase() == :over
   if not is_over {
     written = match session {
-      :level(game) => labels.labels_for(game)
+      :level(game) => labels.level_labels(game)
       :season(season) => labels.season_labels(season)
     }
 

@@ -22,11 +22,11 @@ pub fn Swimmer.is_on_ice(self) -> Bool { @landing > 0.72 }
 pub fn locate(game: Game, poses: [Pose], pack: Point, lag: F64) -> List<Swimmer> {
   var swimmers =
     circling(game.party.seals, pack, game.share_left(), game.sea.swell.after(lag).phase)
-  if game.stage != :arrived { return swimmers }
+  if game.phase != :over { return swimmers }
 
   for turn, place in game.places() {
     at = place else continue
-    waited = game.seconds_here() + lag - seconds_between_turns * F64(turn)
+    waited = game.seconds_over() + lag - seconds_between_turns * F64(turn)
     swimmers[turn].haul_out(poses[at].center, turn, waited)
   }
 

@@ -9,7 +9,7 @@ fn swimmers_of(game: Game) -> List<Swimmer> {
 test "seals stay in the water until they arrive, and then each lies on the plate that it chose" {
   var game = Game(:mothers)
   game.begin()
-  while game.stage == :approaching {
+  while game.phase == :playing {
     expect not swimmers_of(game).any(swimmer => swimmer.is_on_ice())
     _ = game.tick(true)
   }

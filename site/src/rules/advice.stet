@@ -9,7 +9,7 @@ import ./swell { Swell }
 // `spare` is for a seal that's resting on a plate with a crack in it.
 pub type Advice = call_in | ease_off | spare(seal: Seal) | round_off | snap | grow(seal: Seal)
 
-pub fn advice(game: Game) -> Advice {
+pub fn level_advice(game: Game) -> Advice {
   // It never says that everyone has a place unless it's so.
   claim if result == :call_in { game.has_room_for_all() }
   claim if result == :snap {

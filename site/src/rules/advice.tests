@@ -11,15 +11,15 @@ fn begun(level: Level) -> Game {
 }
 
 test "the first advice suits the ice that a level starts with" {
-  expect advice(begun(:mothers)) == :grow(:ribbon)
-  expect advice(begun(:great_sheet)) == :snap
-  expect advice(begun(:first_ice)) == :round_off
+  expect level_advice(begun(:mothers)) == :grow(:ribbon)
+  expect level_advice(begun(:great_sheet)) == :snap
+  expect level_advice(begun(:first_ice)) == :round_off
 }
 
 test "someone who only follows the advice, a little late, wins every level" {
   var game = begun(each(Level.all))
-  while game.stage == :approaching {
-    is_raised = advice(game) is :round_off | :snap
+  while game.phase == :playing {
+    is_raised = level_advice(game) is :round_off | :snap
     for _ in 0..15 { _ = game.tick(is_raised) }
 
     game.call_in()
@@ -34,8 +34,8 @@ fn follow_the_hint(level: Level, seconds_at_briefing: Int) -> Game {
   for _ in 0..seconds_at_briefing * ticks_per_second { _ = game.tick(false) }
 
   game.begin()
-  while game.stage == :approaching {
-    hint = advice(game)
+  while game.phase == :playing {
+    hint = level_advice(game)
     if hint == :call_in { game.call_in() }
     for _ in 0..12 { _ = game.tick(hint is :round_off | :snap) }
   }

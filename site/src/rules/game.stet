@@ -1,11 +1,10 @@
 // One level in play: the sea, the party that's on its way, and how it ends.
 import ./laws
 import ./levels { Level }
+import ./phase { Phase }
 import ./sea { Event, Sea, ticks_per_second }
 import ./seals { Party }
 import ./seating { Places, is_fair, seat }
-
-pub type Stage = waiting | approaching | arrived
 
 // What it takes to earn the second star and the third.
 pub const fine_roundness = 0.9
@@ -18,12 +17,12 @@ pub type Game {
   pub readonly level: Level,
   pub readonly party: Party,
   pub readonly sea: Sea,
-  pub readonly stage: Stage = :waiting,
+  pub readonly phase: Phase = :waiting,
   pub readonly ticks_left: Int,
-  ticks_here: Int = 0,
+  ticks_over: Int = 0,
 }
   // The party is never late.
-  claim @ticks_left > 0 or (@ticks_left == 0 and @stage == :arrived)
+  claim @ticks_left > 0 or (@ticks_left == 0 and @phase == :over)
 
   // Only a tick changes the sea or the clock, and nothing changes who's coming.
   claim every method except [tick] { identical(@sea, old @sea) and @ticks_left == old @ticks_left }
@@ -31,8 +30,8 @@ pub type Game {
 
   // Once the party is here, no seal loses its place and no star is won or lost.
   claim every method {
-    if old @stage == :arrived {
-      @stage == :arrived and @places() == old @places() and @stars() == old @stars()
+    if old @phase == :over {
+      @phase == :over and @places() == old @places() and @stars() == old @stars()
     }
   }
 
@@ -53,39 +52,39 @@ pub fn Game.showcase() -> Game {
   // The plates are laid out roughly, and need a moment to float apart.
   for _ in 0..2 * ticks_per_second { sea.rest() }
 
-  Game { level: :first_ice, party, sea, stage: :arrived, ticks_left: 0 }
+  Game { level: :first_ice, party, sea, phase: :over, ticks_left: 0 }
 }
 
 pub fn Game.begin(edit self) {
-  claim @stage == if old @stage == :waiting { :approaching } else { old @stage }
+  claim @phase == if old @phase == :waiting { :playing } else { old @phase }
 
-  if @stage == :waiting { @stage = :approaching }
+  if @phase == :waiting { @phase = :playing }
 }
 
 // The ice only changes shape while the party is on its way, so its places are settled once it's
 // here.
 pub fn Game.tick(edit self, is_raised: Bool) -> List<Event> {
-  claim if old @stage == :approaching {
+  claim if old @phase == :playing {
     laws.is_tick(old @sea, @sea) and laws.follows_the_hold(old @sea.swell, @sea.swell, is_raised)
   }
 
-  claim if old @stage != :approaching {
-    laws.have_only_drifted(old @sea.plates, @sea.plates) and @stage == old @stage
+  claim if old @phase != :playing {
+    laws.have_only_drifted(old @sea.plates, @sea.plates) and @phase == old @phase
   }
 
-  claim @ticks_left == old @ticks_left - (if old @stage == :approaching { 1 } else { 0 })
-  claim if old @stage == :approaching {
-    @stage == if @ticks_left > 0 { :approaching } else { :arrived }
+  claim @ticks_left == old @ticks_left - (if old @phase == :playing { 1 } else { 0 })
+  claim if old @phase == :playing {
+    @phase == if @ticks_left > 0 { :playing } else { :over }
   }
 
-  if @stage != :approaching {
-    if @stage == :arrived { @ticks_here += 1 }
+  if @phase != :playing {
+    if @phase == :over { @ticks_over += 1 }
     @sea.rest()
     return []
   }
 
   @ticks_left -= 1
-  if @ticks_left <= 0 { @stage = :arrived }
+  if @ticks_left <= 0 { @phase = :over }
   @sea.tick(is_raised)
 }
 
@@ -104,11 +103,11 @@ pub fn Game.has_room_for_all(self) -> Bool {
 
 // The party can be called in early, but only if nobody would be left in the water.
 pub fn Game.call_in(edit self) {
-  claim @stage == old @stage or (@stage == :arrived and (old self).has_room_for_all())
-  claim if old @stage == :approaching and (old self).has_room_for_all() { @stage == :arrived }
-  claim identical(self, Game { ..old self, stage: @stage })
+  claim @phase == old @phase or (@phase == :over and (old self).has_room_for_all())
+  claim if old @phase == :playing and (old self).has_room_for_all() { @phase == :over }
+  claim identical(self, Game { ..old self, phase: @phase })
 
-  if @stage == :approaching and @has_room_for_all() { @stage = :arrived }
+  if @phase == :playing and @has_room_for_all() { @phase = :over }
 }
 
 // What the clock shows. It rounds up, so that it only reaches 0 as the party arrives.
@@ -122,7 +121,7 @@ pub fn Game.seconds_left(self) -> Int {
 pub fn Game.share_left(self) -> F64 { F64(@ticks_left) / F64(@level.seconds * ticks_per_second) }
 
 // How long ago the party arrived.
-pub fn Game.seconds_here(self) -> F64 { F64(@ticks_here) / F64(ticks_per_second) }
+pub fn Game.seconds_over(self) -> F64 { F64(@ticks_over) / F64(ticks_per_second) }
 
 // The roundness of the least round plate that a seal has chosen.
 pub fn Game.least_roundness(self) -> F64? {

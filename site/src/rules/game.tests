@@ -13,13 +13,7 @@ fn game_with(party: Party, plates: [(F64, F64)], seconds: Int) -> Game {
   })
 
   sea = Sea(Weather {}, outlines, 1, rim: 1.0)
-  Game {
-    level: :first_ice,
-    party,
-    sea,
-    stage: :approaching,
-    ticks_left: seconds * ticks_per_second,
-  }
+  Game { level: :first_ice, party, sea, phase: :playing, ticks_left: seconds * ticks_per_second }
 }
 
 test "the clock waits for the game to begin, and the party arrives when it runs out" {
@@ -29,16 +23,16 @@ test "the clock waits for the game to begin, and the party arrives when it runs 
   game.begin()
   for _ in 0..60 * ticks_per_second - 1 { _ = game.tick(false) }
 
-  expect game.stage == :approaching and game.seconds_left() == 1
+  expect game.phase == :playing and game.seconds_left() == 1
   _ = game.tick(false)
   game.begin()
-  expect game.stage == :arrived and game.seconds_left() == 0
+  expect game.phase == :over and game.seconds_left() == 0
 }
 
 test "a party can't be called in while one of them has no place" {
   var game = game_with(Party([:pup, :harp]), [(100.0, 1.0), (90.0, 1.0)], 30)
   game.call_in()
-  expect game.stage == :approaching and game.places() == [none, 1]
+  expect game.phase == :playing and game.places() == [none, 1]
   expect game.stars().count() == 0
 }
 
@@ -75,7 +69,7 @@ test "once the party has arrived, nothing changes its places or its stars" {
   game.call_in()
   for _ in 0..60 * ticks_per_second { expect game.tick(true).is_empty() }
 
-  expect game.stage == :arrived and game.places() == [2, 1] and game.stars().count() == 3
+  expect game.phase == :over and game.places() == [2, 1] and game.stars().count() == 3
 }
 
 expect Game.showcase().has_room_for_all()

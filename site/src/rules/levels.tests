@@ -33,7 +33,7 @@ fn is_losing_a_place(game: Game) -> Bool {
 fn play_carefully(take game: Game, margin: F64, wants_round: Bool = false) -> Game {
   game.begin()
   var is_shaping = false
-  while game.stage == :approaching {
+  while game.phase == :playing {
     is_shaping = has_ice_for_all(game, if is_shaping { 0.0 } else { margin })
     is_raised = is_shaping and not is_losing_a_place(game)
     for _ in 0..10 { _ = game.tick(is_raised) }
@@ -60,7 +60,7 @@ fn piles_in(game: Game) -> List<(Int, Int)> {
 type Auditor { ticks_covered: Map<Int, Int> = Map() }
 
 fn Auditor.tick(edit self, edit game: Game, is_raised: Bool) {
-  (before, is_in_play) = (game.sea, game.stage == :approaching)
+  (before, is_in_play) = (game.sea, game.phase == :playing)
   events = game.tick(is_raised)
   if is_in_play { expect_lawful(before, game.sea, events) }
 
@@ -84,7 +84,7 @@ fn Auditor.tick(edit self, edit game: Game, is_raised: Bool) {
 fn play_steadily(level: Level, is_raised: Bool) -> Game {
   var game = Game(level), auditor = Auditor {}
   game.begin()
-  while game.stage == :approaching {
+  while game.phase == :playing {
     auditor.tick(edit game, is_raised)
     game.call_in()
   }
@@ -119,7 +119,7 @@ test "no rhythm leaves a level with broken, lost, piled-up or countless plates" 
 
   var game = Game(each(Level.all)), rng = random.new(each(0..3)), auditor = Auditor {}
   game.begin()
-  while game.stage == :approaching {
+  while game.phase == :playing {
     is_raised = rng.chance(0.5)
     for _ in 0..rng.between(5, 400) { auditor.tick(edit game, is_raised) }
 
@@ -141,7 +141,7 @@ fn fingerprint(level: Level) -> (Int, Int, Text) {
   for _ in 0..2 * ticks_per_second { _ = game.tick(false) }
 
   game.begin()
-  while game.stage == :approaching { _ = game.tick(game.seconds_left() % 20 < 11) }
+  while game.phase == :playing { _ = game.tick(game.seconds_left() % 20 < 11) }
 
   plates = game.sea.plates
   spread = plates.sum(plate => F64(plate.id) * plate.outline.center.length())

@@ -3,10 +3,9 @@ import ./almanac { SeasonNumber }
 import ./colony { Berth, Colony, Fate, Floe, Guest }
 import ./customs
 import ./laws
+import ./phase { Phase }
 import ./sea { Event, Sea, tick_seconds, ticks_per_second }
 import ./seals { Party }
-
-pub type Phase = waiting | playing | over
 
 pub const seconds_between_parties = 40
 pub const losses_to_end = 3

@@ -1,8 +1,9 @@
 // A level or a season, and what the page can ask of either.
-import ./advice { Advice, advice, season_advice }
+import ./advice { Advice, level_advice, season_advice }
 import ./game { Game }
+import ./phase { Phase }
 import ./sea { Event, Sea }
-import ./season { Phase, Season }
+import ./season { Season }
 
 pub type Session = level(Game) | season(Season)
 
@@ -15,11 +16,7 @@ pub fn Session.sea(self) -> read Sea {
 
 pub fn Session.phase(self) -> Phase {
   match self {
-    :level(game) => match game.stage {
-      :waiting => :waiting
-      :approaching => :playing
-      :arrived => :over
-    }
+    :level(game) => game.phase
     :season(season) => season.phase()
   }
 }
@@ -34,7 +31,7 @@ pub fn Session.party_number(self) -> Int {
 
 pub fn Session.seconds_over(self) -> F64 {
   match self {
-    :level(game) => game.seconds_here()
+    :level(game) => game.seconds_over()
     :season(season) => season.seconds_over()
   }
 }
@@ -48,7 +45,7 @@ pub fn Session.has_room_for_all(self) -> Bool {
 
 pub fn Session.advice(self) -> Advice {
   match self {
-    :level(game) => advice(game)
+    :level(game) => level_advice(game)
     :season(season) => season_advice(season)
   }
 }
