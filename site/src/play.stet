@@ -30,7 +30,7 @@ pub var typed_number = ""
 pub live is_number_refused = @session is :season(_) and parse_number(@typed_number) is none
 
 // How many of a season's seals have had their chime.
-var greeted = 0
+var chimed_for = 0
 
 // The seconds that have passed since the game's last tick.
 pub var lag = 0.0
@@ -45,7 +45,7 @@ pub fn open(level: Level) { start(:level(Game(level))) }
 fn open_season(number: SeasonNumber) {
   start(:season(Season(number)))
   @typed_number = "{number}"
-  @greeted = 0
+  @chimed_for = 0
 }
 
 // It's never the season that's already open.
@@ -83,29 +83,37 @@ pub fn begin() {
 pub fn call_in() {
   if not @is_running { return }
   @session.call_in()
-  greet_arrivals()
+  chime_for_arrivals()
+  save_result_if_over()
 }
 
-fn greet_arrivals() {
+// There's a note for each seal that has just arrived and found a place.
+fn chime_for_arrivals() {
   match @session {
-    :level(game) => greet_party(game)
-    :season(season) => greet_newcomers(season)
+    :level(game) => if game.phase == :over {
+      sound.play_arrival(game.places().count(place => place is not none))
+    }
+    :season(season) => {
+      newcomers = season.colony.guests[@chimed_for..]
+      sound.play_arrival(newcomers.count(guest => guest.fate is :resting(_)))
+      @chimed_for = season.colony.guests.size
+    }
   }
 }
 
-fn greet_newcomers(season: Season) {
-  sound.play_arrival(season.colony.guests[@greeted..].count(guest => guest.fate is :resting(_)))
-  @greeted = season.colony.guests.size
-  if season.phase() != :over { return }
-  latest = Score { points: season.score(), season: season.number }
-  @best.change(saved => saved = better(saved, latest))
-}
-
-fn greet_party(game: Game) {
-  if game.phase != :over { return }
-  sound.play_arrival(game.places().count(place => place is not none))
-  (level, stars) = (game.level, game.stars().count())
-  @progress.change(saved => saved.record(level, stars))
+// The browser keeps a level's stars or a season's score, if it's the best so far.
+fn save_result_if_over() {
+  if @phase != :over { return }
+  match @session {
+    :level(game) => {
+      (level, stars) = (game.level, game.stars().count())
+      @progress.change(saved => saved.record(level, stars))
+    }
+    :season(season) => {
+      latest = Score { points: season.score(), season: season.number }
+      @best.change(saved => saved = better(saved, latest))
+    }
+  }
 }
 
 // A dialog takes the keys and the pointer, so their release might never be heard.
@@ -157,7 +165,11 @@ pub fn advance(seconds: F64) -> List<Event> {
 
   swell = @session.sea().swell
   sound.play_surf(0.06 + swell.height * (0.7 + 0.24 * swell.phase.cos()))
-  if was_running { greet_arrivals() }
+  if was_running {
+    chime_for_arrivals()
+    save_result_if_over()
+  }
+
   events
 }
 
