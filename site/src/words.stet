@@ -28,13 +28,14 @@ pub table loss(why: Loss) -> Str {
 
 pub fn hint(advice: Advice) -> Text {
   match advice {
-    :call_in => "Everyone has a place! Call them in, or keep rounding."
-    :ease_off => "A plate that you need is cracking. Let go for a moment!"
-    :spare(seal) => "The plate under a {seal.title.lower_ascii()} is cracking. Let go for a moment!"
-    :round_off => "There's enough ice. Hold the swell to knock it round."
+    :crack_under(seal) =>
+      "The plate under a {seal.title.lower_ascii()} is cracking. Let go for a moment!"
     :snap => "There are too few plates. Hold the swell to snap a wide one."
+    :ease_off => "A plate that you need is cracking. Let go for a moment!"
+    :call_in => "Everyone has a place! Call them in, or keep rounding."
     :grow(seal) =>
       "A {seal.title.lower_ascii()} needs a larger plate. Let the calm grow and join the ice."
+    :round_off => "There's enough ice. Hold the swell to knock it round."
   }
 }
 

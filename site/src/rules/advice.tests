@@ -88,7 +88,7 @@ test "a crack under a resting seal comes before any other advice, until it has h
     _ = season.tick(true)
   }
 
-  expect season_advice(season) == :spare(:pup)
+  expect season_advice(season) == :crack_under(:pup)
   for _ in 0..30 { _ = season.tick(false) }
 
   expect season_advice(season) == :call_in
@@ -137,7 +137,7 @@ test "a crack in another free plate doesn't stop the hint asking for a snap" {
 
 test "a crack under a resting seal does stop it" {
   expect advice_until_a_snap(season_among(pancakes([300, 310]), [:harp], [:pup, :pup]))
-    == [:snap, :spare(:harp)]
+    == [:snap, :crack_under(:harp)]
 }
 
 test "a party with a plate for each seal is warned when one that it needs cracks" {
