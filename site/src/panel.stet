@@ -72,9 +72,10 @@ fn level_places(game: Game) -> List<Place?> {
 }
 
 fn season_places(season: Season) -> List<Place?> {
-  season.prospects().map(fate => {
-    :resting(berth) = fate else return none
-    Place { kilos: season.sea.plates[season.position_of(berth)].kilos(), is_snug: berth.is_snug }
+  season.offers().map(offer => {
+    berth = try offer
+    plate = season.sea.plates[season.position_of(berth.plate)]
+    Place { kilos: plate.kilos(), is_snug: berth.is_snug }
   })
 }
 
@@ -114,7 +115,7 @@ view Resters(season: Season) {
         </span>
         if @warnings.first_where(warning => warning.guest == at) is some(warning) {
           <span class="thin" class.stranded={warning.spare is none}>
-            {warning_text(season.sea.plates[season.position_of(berth)], warning.spare)}
+            {warning_text(season.sea.plates[season.position_of(berth.plate)], warning.spare)}
           </span>
         }
       </li>

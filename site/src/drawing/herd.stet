@@ -44,7 +44,7 @@ pub fn Herd.follow(edit self, season: Season, poses: [Pose], pack: Point, lag: F
     var swimmer = Swimmer { ..move.from, beat: phase + 2.3 * F64(at) }
     match guest.fate {
       :resting(berth) => {
-        position = season.position_of(berth)
+        position = season.position_of(berth.plate)
         move.plate = season.sea.plates[position]
         swimmer.haul_out(poses[position].center, at, seconds)
 

@@ -33,18 +33,17 @@ pub fn level_labels(game: Game) -> List<Label> {
 
 // Any free plate that would bear a pup may be wanted later, so they all have numbers.
 pub fn season_labels(season: Season) -> List<Label> {
-  (prospects, taken) = (season.prospects(), season.colony.taken())
+  offers = season.offers()
   var labels = List<Label>()
-  for at, plate in season.sea.plates {
-    if plate.kilos() < Seal.pup.kilos or taken.has(plate.id) { continue }
-    var label = Label { at, text: "{plate.kilos()}", guest: none }
-    for turn, fate in prospects {
-      if fate is :resting(berth) and berth.plate == plate.id {
-        label = Label { ..label, guest: season.party.seals[turn], is_snug: berth.is_snug }
-      }
-    }
-
-    labels.push(label)
+  for plate in season.free_plates() {
+    if plate.kilos() < Seal.pup.kilos { continue }
+    chooser = offers.find_where(offer => offer?.plate == plate.id)
+    labels.push(Label {
+      at: season.position_of(plate.id),
+      text: "{plate.kilos()}",
+      guest: chooser.map(turn => season.party.seals[turn]),
+      is_snug: chooser is some(turn) and offers[turn]?.is_snug == true,
+    })
   }
 
   labels
@@ -71,7 +70,7 @@ fn clocks_of(season: Season, warnings: [Warning]) -> List<Tag> {
     }
 
     text = "{footing.mark}{season.seconds_of_rest(guest)} s"
-    clocks.push(Tag { at: season.position_of(berth), text, seal: guest.seal, footing })
+    clocks.push(Tag { at: season.position_of(berth.plate), text, seal: guest.seal, footing })
   }
 
   clocks

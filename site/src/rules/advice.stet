@@ -46,8 +46,7 @@ pub fn season_advice(season: Season) -> Advice {
     if cracking.any(plate => guest.plate() == plate.id) { return :crack_under(guest.seal) }
   }
 
-  taken = season.colony.taken()
-  free = season.sea.plates.filter(plate => not taken.has(plate.id))
+  free = season.free_plates()
   party_advice(season.party, free, season.sea.weather.full_span, season.has_room_for_all())
 }
 

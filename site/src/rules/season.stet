@@ -4,6 +4,7 @@ import ./colony { Berth, Colony, Fate, Floe, Guest }
 import ./customs
 import ./laws
 import ./phase { Phase }
+import ./plate { Plate }
 import ./sea { Event, Sea, tick_seconds, ticks_per_second }
 import ./seals { Party }
 
@@ -117,14 +118,20 @@ pub fn Season.tick(edit self, is_raised: Bool) -> List<Event> {
   events
 }
 
-pub fn floes_of(sea: Sea) -> List<Floe> {
-  sea.plates.map(plate => Floe { id: plate.id, raft: plate.as_raft() })
-}
+pub fn floe_of(plate: Plate) -> Floe { Floe { id: plate.id, raft: plate.as_raft() } }
+
+pub fn floes_of(sea: Sea) -> List<Floe> { sea.plates.map(floe_of) }
 
 fn Season.await_next_party(edit self) {
   @party_number += 1
   @party = almanac.party(@number, @party_number)
   @ticks_left = journey_ticks
+}
+
+// The plates that no seal is resting on.
+pub fn Season.free_plates(self) -> List<Plate> {
+  taken = @colony.taken()
+  @sea.plates.filter(plate => not taken.has(plate.id))
 }
 
 // The colony as it would be if the party arrived now.
@@ -147,6 +154,16 @@ pub fn Season.prospects(self) -> List<Fate> {
   }
 
   @with_party().guests[@colony.guests.size..].map(guest => guest.fate)
+}
+
+// The place that's offered to each seal of the party, which is the one that it would choose now.
+pub fn Season.offers(self) -> List<Berth?> {
+  claim every id: Int {
+    (any offer in result { offer?.plate == id })
+      == any fate in @prospects() { fate is :resting(berth) and berth.plate == id }
+  }
+
+  @prospects().map(fate => if fate is :resting(berth) { berth } else { none })
 }
 
 pub fn Season.has_room_for_all(self) -> Bool {
@@ -210,7 +227,7 @@ pub fn Season.seconds(self) -> F64 { F64(@now + @ticks_over) * tick_seconds }
 // How long ago it ended.
 pub fn Season.seconds_over(self) -> F64 { F64(@ticks_over) * tick_seconds }
 
-// Where a seal's plate is in the sea's list.
-pub fn Season.position_of(self, berth: Berth) -> Int {
-  @sea.plates.find_where(plate => plate.id == berth.plate) else panic("a seal's plate is missing")
+// Where the plate with this id is in the sea's list.
+pub fn Season.position_of(self, id: Int) -> Int {
+  @sea.plates.find_where(plate => plate.id == id) else panic("plate {id} isn't in the sea")
 }

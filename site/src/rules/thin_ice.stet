@@ -4,7 +4,7 @@ import ./colony { Floe, Guest }
 import ./customs
 import ./plate { Plate }
 import ./seals { Seal }
-import ./season { Season, floes_of }
+import ./season { Season, floe_of, floes_of }
 import ./seating { smallest_free }
 
 const safe_roundness = 0.88
@@ -107,11 +107,10 @@ fn uncounted_floes(season: Season) -> List<Floe> {
     result.has(floe) == (floes_of(season.sea).has(floe) and not is_counted(floe, season, []))
   }
 
-  (taken, prospects) = (season.colony.taken(), season.prospects())
-  floes_of(season.sea).filter(floe => {
-    not taken.has(floe.id)
-      and not prospects.any(fate => fate is :resting(berth) and berth.plate == floe.id)
-  })
+  offers = season.offers()
+  season.free_plates()
+    .filter(plate => not offers.any(offer => offer?.plate == plate.id))
+    .map(floe_of)
 }
 
 spec fn is_due_a_warning(season: Season, at: Int) -> Bool {
