@@ -7,6 +7,7 @@ import ./dock { StarRow }
 import ./play
 import ./rules/levels { Level }
 import ./rules/plate { pancake_roundness }
+import ./rules/thin_ice { safe_roundness, safe_tenths }
 import ./sound
 
 pub type Action = call_in | pause | restart | mute | levels | help
@@ -148,7 +149,8 @@ view Help() {
       </li>
       <li>
         <b>"In a season, a resting seal is on thin ice"</b>
-        " while its plate is under 88% round, or bears less than 1.1 times its weight. "
+        " while its plate is under {(100.0 * safe_roundness).to_fixed(0)}% round, "
+        "or bears less than {(F64(safe_tenths) / 10.0).to_fixed(1)} times its weight. "
         "Its tag turns amber (!) if it has a spare, which is a free pancake with a dashed ring, "
         "and red (!!) if no pancake is left over for it."
       </li>

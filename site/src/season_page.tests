@@ -337,7 +337,10 @@ test "the panel's warnings go when the season ends" {
 test "How to play explains thin ice" {
   tab = visit()
   tab.click("Help")
-  expect tab.has_text(css(".help"), "on thin ice while its plate is under 88% round")
+  expect tab.has_text(
+    css(".help"),
+    "on thin ice while its plate is under 88% round, or bears less than 1.1 times its weight.",
+  )
 }
 
 test "typing and pressing things at random breaks nothing in a season" {

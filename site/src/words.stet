@@ -1,8 +1,9 @@
 // The sentences that the page says about levels, seasons, advice and results.
 import ./rules/advice { Advice }
-import ./rules/colony { Loss }
+import ./rules/colony { Loss, seconds_of_rest }
 import ./rules/game { Game }
 import ./rules/levels { Level }
+import ./rules/season { seconds_between_parties }
 
 pub table briefing(level: Level) -> Str {
   :first_ice    => "Five pups need a nap. Hold the swell up, and let the plates knock each other round."
@@ -16,8 +17,9 @@ pub table briefing(level: Level) -> Str {
 }
 
 pub const season_briefing =
-  "A party arrives every 40 seconds. Each seal rests for 45, floats away on "
-    + "its plate, and scores its kilos. A snug place, up to 1½ times its weight, scores ×2. "
+  "A party arrives every {seconds_between_parties} seconds. "
+    + "Each seal rests for {seconds_of_rest}, floats away on its plate, and scores its kilos. "
+    + "A snug place, up to 1½ times its weight, scores ×2. "
     + "A seal with no place is lost, and three lost end the season. "
     + "Its number fixes the ice and the parties."
 

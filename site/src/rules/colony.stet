@@ -4,7 +4,7 @@ import ./sea { ticks_per_second }
 import ./seals { Seal }
 import ./seating { Raft, smallest_free }
 
-const seconds_of_rest = 45
+pub const seconds_of_rest = 45
 
 // A plate's id, and what it would bear.
 pub data Floe { id: Int, raft: Raft }

@@ -37,7 +37,6 @@ table guests(level: Level) -> List<Seal> {
 
 table weather(level: Level) -> Weather {
   :first_ice    => Weather { cold: 0.7 }
-  :old_whiskers => Weather { most_kilos: 2800.0 }
   :hard_frost   => Weather { cold: 2.2, most_kilos: 3200.0 }
   :steep_seas   => Weather { full_span: 85.0, most_kilos: 3200.0 }
   :whole_colony => Weather { most_kilos: 3800.0 }

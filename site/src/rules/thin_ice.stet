@@ -7,14 +7,17 @@ import ./seals { Seal }
 import ./season { Season, floe_of, floes_of }
 import ./seating { smallest_free }
 
-const safe_roundness = 0.88
+pub const safe_roundness = 0.88
+
+// A safe plate bears this many tenths of its seal's weight. It's a whole number, since as floats,
+// 1.1 times 90 is more than 99.
+pub const safe_tenths = 11
 
 // `guest` is the seal's position in the colony.
 pub data Warning { guest: Int, spare: Floe? }
 
-// It's in whole numbers, since as floats, 1.1 times 90 is more than 99.
 fn is_thin_for(plate: Plate, seal: Seal) -> Bool {
-  plate.outline.roundness() < safe_roundness or 10 * plate.kilos() < 11 * seal.kilos
+  plate.outline.roundness() < safe_roundness or 10 * plate.kilos() < safe_tenths * seal.kilos
 }
 
 fn is_on_thin_ice(guest: Guest, plates: [Plate]) -> Bool {
