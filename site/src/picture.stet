@@ -1,8 +1,7 @@
 // The canvas, and the loop that moves the game on and draws it.
 import browser
 import page
-import ./drawing/camera { Frame }
-import ./drawing/room { Room }
+import ./drawing/rect { Rect }
 import ./drawing/scene { Scene }
 import ./play
 import ./rules/point { Point, point }
@@ -45,17 +44,16 @@ fn animate(canvas: HTMLCanvasElement) {
 }
 
 // The canvas fills the window, and the layout leaves an empty element where the ice should be.
-fn open_frame() -> Frame {
+fn open_frame() -> Rect {
   box = page.rect("#pool") else panic("the page has no pool")
-  size = point(box.width, box.height)
-  Frame { center: point(box.x, box.y) + size / 2.0, size }
+  Rect.between(point(box.x, box.y), point(box.x + box.width, box.y + box.height))
 }
 
 // The panel, the toolbar and whatever is in the dock.
-fn controls() -> List<Room> {
+fn controls() -> List<Rect> {
   document.query_selector_all("main > aside, main > nav, main > footer > *").map(control => {
     box = control.get_bounding_client_rect()
-    Room.between(point(box.left, box.top), point(box.right, box.bottom))
+    Rect.between(point(box.left, box.top), point(box.right, box.bottom))
   })
 }
 

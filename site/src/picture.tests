@@ -31,8 +31,8 @@ fn color_over(tab: BrowserTab, game: Game, spot: Point) -> TestColor {
 
 fn camera_over(tab: BrowserTab, plates: [Plate]) -> Camera {
   box = tab.bounding_box(css("#pool"))
-  size = point(box.width, box.height)
-  Camera.fitting(Frame { center: point(box.x, box.y) + size / 2.0, size }, plates)
+  half = point(box.width, box.height) / 2.0
+  Camera.fitting(Rect { center: point(box.x, box.y) + half, half }, plates)
 }
 
 fn color_among(tab: BrowserTab, plates: [Plate], spot: Point) -> TestColor {

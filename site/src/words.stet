@@ -16,12 +16,11 @@ pub table briefing(level: Level) -> Str {
   :whole_colony => "Everyone is coming. Grow the big plates first, and round them gently."
 }
 
-pub const season_briefing =
-  "A party arrives every {seconds_between_parties} seconds. "
-    + "Each seal rests for {seconds_of_rest}, floats away on its plate, and scores its kilos. "
-    + "A snug place, up to 1½ times its weight, scores ×2. "
-    + "A seal with no place is lost, and three lost end the season. "
-    + "Its number fixes the ice and the parties."
+pub const season_briefing = "A party arrives every {seconds_between_parties} seconds. "
+  + "Each seal rests for {seconds_of_rest}, floats away on its plate, and scores its kilos. "
+  + "A snug place, up to 1½ times its weight, scores ×2. "
+  + "A seal with no place is lost, and three lost end the season. "
+  + "Its number fixes the ice and the parties."
 
 pub table loss(why: Loss) -> Str {
   :too_small    => "no free plate was large enough."

@@ -1,23 +1,23 @@
 // Which part of the sea is on the screen.
 import ../rules/plate { Plate }
 import ../rules/point { Point, point }
-
-// The part of the canvas that no panel covers, in CSS pixels.
-pub data Frame { center: Point, size: Point }
+import ./rect { Rect }
 
 // The sea's origin is drawn at `center`, with `zoom` pixels to each of its units. `pack` is half
 // the width and half the height of the ice.
 pub data Camera { center: Point, zoom: F64, pack: Point }
 
-pub fn Camera.fitting(frame: Frame, plates: [Plate]) -> Camera { showing(frame, pack_of(plates)) }
+// `frame` is the part of the canvas that no panel covers, in CSS pixels.
+pub fn Camera.fitting(frame: Rect, plates: [Plate]) -> Camera { showing(frame, pack_of(plates)) }
 
 // It follows the ice slowly, so that the waves don't shake it and growth can still be seen.
-pub fn Camera.follow(edit self, frame: Frame, plates: [Plate], seconds: F64) {
+pub fn Camera.follow(edit self, frame: Rect, plates: [Plate], seconds: F64) {
   self = showing(frame, @pack.mix(pack_of(plates), 1.0 - (-0.6 * seconds).exp()))
 }
 
-fn showing(frame: Frame, pack: Point) -> Camera {
-  zoom = min(frame.size.x / (2.0 * pack.x + 12.0), frame.size.y / (2.0 * pack.y + 12.0))
+fn showing(frame: Rect, pack: Point) -> Camera {
+  size = frame.size()
+  zoom = min(size.x / (2.0 * pack.x + 12.0), size.y / (2.0 * pack.y + 12.0))
   Camera { center: frame.center, zoom: max(zoom, 0.2), pack }
 }
 
@@ -32,4 +32,7 @@ fn pack_of(plates: [Plate]) -> Point {
   pack
 }
 
-pub fn Camera.to_sea(self, pixel: Point) -> Point { (pixel - @center) / @zoom }
+// The part of the sea that's drawn in these pixels.
+pub fn Camera.to_sea(self, pixels: Rect) -> Rect {
+  Rect { center: (pixels.center - @center) / @zoom, half: pixels.half / @zoom }
+}

@@ -9,7 +9,7 @@ import ../rules/season { Season }
 import ../rules/thin_ice { Warning }
 import ./ice { Pose }
 import ./pen { Pen, stroke_path, trace_line, trace_polygon }
-import ./room { Room }
+import ./rect { Rect }
 import ./swimmers
 
 const gold = "#ffc247"
@@ -92,16 +92,16 @@ pub fn draw_clocks(
   season: Season,
   warnings: [Warning],
   poses: [Pose],
-  visible: Room,
-  controls: [Room],
+  visible: Rect,
+  controls: [Rect],
   zoom: F64,
 ) {
   size = choose_font(pen, zoom)
-  var taken: List<Room> = controls
+  var taken: List<Rect> = controls
   for clock in clocks_of(season, warnings).sorted_by(clock => clock.footing != :safe) {
     spot = poses[clock.at].center + point(0.0, 44.0 * swimmers.size_of(clock.seal) + 0.6 * size)
     half = point(pen.measure_text(clock.text).width / 2.0 + 0.3 * size, 0.65 * size)
-    var room = Room { center: spot, half }
+    var room = Rect { center: spot, half }
 
     // A window that's too small for the controls may have nowhere to move it to.
     if clock.footing != :safe and room.clear_of(taken, visible) is some(clear) { room = clear }

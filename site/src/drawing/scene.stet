@@ -4,12 +4,12 @@ import ../rules/point { Point, origin }
 import ../rules/sea { Event, Sea }
 import ../rules/session { Session }
 import ../rules/thin_ice { Warning }
-import ./camera { Camera, Frame }
+import ./camera { Camera }
 import ./herd { Herd }
 import ./ice { Pose }
 import ./labels
 import ./pen { Pen }
-import ./room { Room }
+import ./rect { Rect }
 import ./sky { sky_over }
 import ./spray { Spray }
 import ./swimmers
@@ -17,13 +17,13 @@ import ./water
 
 pub type Scene { camera: Camera, spray: Spray, herd: Herd }
 
-pub fn Scene.new(frame: Frame, session: Session) -> Scene {
+pub fn Scene.new(frame: Rect, session: Session) -> Scene {
   Scene { camera: Camera.fitting(frame, session.sea().plates), spray: Spray(), herd: Herd() }
 }
 
 pub fn Scene.advance(
   edit self,
-  frame: Frame,
+  frame: Rect,
   session: Session,
   events: [Event],
   seconds: F64,
@@ -45,7 +45,7 @@ fn poses_of(sea: Sea, lag: F64) -> List<Pose> {
 
 // `size` is the canvas's size and `controls` is what lies over it, both in CSS pixels. `lag` is the
 // time since the game's last tick.
-pub fn Scene.draw(self, pen: Pen, size: Point, controls: [Room], session: Session, lag: F64) {
+pub fn Scene.draw(self, pen: Pen, size: Point, controls: [Rect], session: Session, lag: F64) {
   pen.save()
   pen.translate(@camera.center.x, @camera.center.y)
   pen.scale(@camera.zoom, @camera.zoom)
@@ -54,8 +54,8 @@ pub fn Scene.draw(self, pen: Pen, size: Point, controls: [Room], session: Sessio
 
   (plates, swell) = (session.sea().plates, session.sea().swell.after(lag))
   poses = poses_of(session.sea(), lag)
-  bounds = water.Bounds { low: @camera.to_sea(origin), high: @camera.to_sea(size) }
-  water.draw(pen, bounds, swell, sky_over(session))
+  visible = @camera.to_sea(Rect.between(origin, size))
+  water.draw(pen, visible, swell, sky_over(session))
   seals = match session {
     :level(game) => swimmers.locate(game, poses, @camera.pack, lag)
     :season(_) => @herd.swimmers()
@@ -90,12 +90,7 @@ pub fn Scene.draw(self, pen: Pen, size: Point, controls: [Room], session: Sessio
   for seal in seals.filter(seal => seal.is_on_ice()) { swimmers.draw_on_ice(pen, seal) }
 
   if session is :season(season) and not is_over {
-    visible = Room.between(bounds.low, bounds.high)
-    covered = controls.map(room => Room {
-      center: @camera.to_sea(room.center),
-      half: room.half / @camera.zoom,
-    })
-
+    covered = controls.map(control => @camera.to_sea(control))
     labels.draw_clocks(pen, season, warnings, poses, visible, covered, @camera.zoom)
   }
 

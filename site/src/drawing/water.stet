@@ -4,27 +4,18 @@ import math { tau }
 import ../rules/point { Point, origin, point }
 import ../rules/swell { Swell, heading, wavelength }
 import ./pen { Pen, fill_path, noise, stroke_path, trace_line, trace_polygon }
+import ./rect { Rect }
 import ./sky { Sky }
 
-// The corners of the part of the sea that shows.
-pub data Bounds { low: Point, high: Point }
-
-fn Bounds.reach(self) -> F64 { @low.abs().max(@high.abs()).length() }
-
-fn Bounds.fill(self, pen: Pen, paint: CanvasGradient) {
-  pen.global_alpha = 1.0
-  pen.fill_style = paint
-  pen.fill_rect(@low.x, @low.y, @high.x - @low.x, @high.y - @low.y)
-}
-
-pub fn draw(pen: Pen, bounds: Bounds, swell: Swell, sky: Sky) {
-  depths = pen.create_radial_gradient(0, 0, 60, 0, 0, bounds.reach())
+// `visible` is the part of the sea that shows.
+pub fn draw(pen: Pen, visible: Rect, swell: Swell, sky: Sky) {
+  depths = pen.create_radial_gradient(0, 0, 60, 0, 0, reach_of(visible))
   depths.add_color_stop(0, sky.shallow)
   depths.add_color_stop(1, sky.deep)
-  bounds.fill(pen, depths)
+  flood(pen, visible, depths)
 
-  (x, y) = (bounds.high.x, bounds.low.y)
-  reflection = pen.create_radial_gradient(x, y, 0, x, y, bounds.reach())
+  (x, y) = (visible.high().x, visible.low().y)
+  reflection = pen.create_radial_gradient(x, y, 0, x, y, reach_of(visible))
   for stop in 0..=6 {
     share = F64(stop) / 6.0
     reflection.add_color_stop(
@@ -33,19 +24,29 @@ pub fn draw(pen: Pen, bounds: Bounds, swell: Swell, sky: Sky) {
     )
   }
 
-  bounds.fill(pen, reflection)
-  draw_waves(pen, bounds.reach(), swell, sky)
-  draw_ripples(pen, bounds, swell, sky)
-  draw_glitter(pen, bounds, swell, sky)
+  flood(pen, visible, reflection)
+  draw_waves(pen, reach_of(visible), swell, sky)
+  draw_ripples(pen, visible, swell, sky)
+  draw_glitter(pen, visible, swell, sky)
+}
+
+// How far its farthest corner is from the middle of the sea.
+fn reach_of(visible: Rect) -> F64 { visible.low().abs().max(visible.high().abs()).length() }
+
+fn flood(pen: Pen, visible: Rect, paint: CanvasGradient) {
+  (corner, size) = (visible.low(), visible.size())
+  pen.global_alpha = 1.0
+  pen.fill_style = paint
+  pen.fill_rect(corner.x, corner.y, size.x, size.y)
 }
 
 // Flecks of the low sun or the aurora, which crowd toward the top right corner.
-fn draw_glitter(pen: Pen, bounds: Bounds, swell: Swell, sky: Sky) {
-  corner = point(bounds.high.x, bounds.low.y)
+fn draw_glitter(pen: Pen, visible: Rect, swell: Swell, sky: Sky) {
+  (corner, reach) = (point(visible.high().x, visible.low().y), reach_of(visible))
   pen.begin_path()
   for fleck in 0..170 {
     out = noise(fleck, 1)
-    spot = corner + point(-noise(fleck, 2), noise(fleck, 3)) * (0.75 * out * bounds.reach() + 60.0)
+    spot = corner + point(-noise(fleck, 2), noise(fleck, 3)) * (0.75 * out * reach + 60.0)
     length = (13.0 - 10.0 * out) * (0.35 * swell.phase + 50.0 * noise(fleck, 4)).sin()
     if length < 0.5 { continue }
     sway = heading * (14.0 * swell.height * swell.angle_at(spot).sin())
@@ -104,9 +105,9 @@ fn wavy_line(ahead: F64, reach: F64, seed: F64) -> List<Point> {
 }
 
 // One ripple comes and goes in each cell of a grid, and rides back and forth on the swell.
-fn draw_ripples(pen: Pen, bounds: Bounds, swell: Swell, sky: Sky) {
-  cell = max(52.0, bounds.reach() / 18.0).floor()
-  (low, high) = (bounds.low / cell, bounds.high / cell)
+fn draw_ripples(pen: Pen, visible: Rect, swell: Swell, sky: Sky) {
+  cell = max(52.0, reach_of(visible) / 18.0).floor()
+  (low, high) = (visible.low() / cell, visible.high() / cell)
   pen.begin_path()
   for row in low.y.floor().to_int_clamped()..high.y.ceil().to_int_clamped() {
     for column in low.x.floor().to_int_clamped()..high.x.ceil().to_int_clamped() {
