@@ -1,5 +1,5 @@
-// What's written on the ice: each plate's size, a mark on those that the seals would choose, the
-// time that a resting seal has left, and the warnings of thin ice.
+// What's marked on the plates: each one's size, a gold ring and a face on those that the seals
+// would choose, and a dashed ring on the spares.
 import browser
 import ../rules/game { Game }
 import ../rules/plate { Plate }
@@ -8,7 +8,8 @@ import ../rules/seals { Seal }
 import ../rules/season { Season }
 import ../rules/thin_ice { Warning }
 import ./ice { Pose }
-import ./pen { Pen, stroke_path, trace_line, trace_polygon }
+import ./lettering { choose_font, draw_badge, half_of_badge }
+import ./pen { Pen, stroke_path, trace_polygon }
 import ./rect { Rect }
 import ./swimmers
 
@@ -49,81 +50,9 @@ pub fn season_labels(season: Season) -> List<Label> {
   labels
 }
 
-// A tag's mark and its shape tell the three kinds apart without their colors.
-table Footing | mark: Str | ground: Str | ink: Str {
-  safe        | ""        | "#061a28"   | "#ffffff"
-  thin        | "! "      | "#ffa01e"   | "#1f1200"
-  stranded    | "!! "     | "#c4141c"   | "#ffffff"
-}
-
-// `at` is the position of the seal's plate in the sea.
-data Tag { at: Int, text: Text, seal: Seal, footing: Footing }
-
-// The seconds that each resting seal has left.
-fn clocks_of(season: Season, warnings: [Warning]) -> List<Tag> {
-  var clocks = List<Tag>()
-  for at, guest in season.colony.guests {
-    :resting(berth) = guest.fate else continue
-    footing: Footing = match warnings.first_where(warning => warning.guest == at) {
-      none => :safe
-      some(warning) => if warning.spare is none { :stranded } else { :thin }
-    }
-
-    text = "{footing.mark}{season.seconds_of_rest(guest)} s"
-    clocks.push(Tag { at: season.position_of(berth.plate), text, seal: guest.seal, footing })
-  }
-
-  clocks
-}
-
-// Returns the font's size. Whole sizes let the browser reuse a font while the camera zooms.
-fn choose_font(pen: Pen, zoom: F64) -> F64 {
-  size = max(11.0 / zoom, 11.0).round()
-  pen.font = "600 {size}px system-ui, sans-serif"
-  pen.text_align = :center
-  pen.text_baseline = :middle
-  size
-}
-
-// Each is on a tag just below its seal. A phone has no other word of thin ice, so a warning moves
-// as far as it must to be inside the window, and clear of the controls and the other tags.
-pub fn draw_clocks(
-  pen: Pen,
-  season: Season,
-  warnings: [Warning],
-  poses: [Pose],
-  visible: Rect,
-  controls: [Rect],
-  zoom: F64,
-) {
-  size = choose_font(pen, zoom)
-  var taken: List<Rect> = controls
-  for clock in clocks_of(season, warnings).sorted_by(clock => clock.footing != :safe) {
-    spot = poses[clock.at].center + point(0.0, 44.0 * swimmers.size_of(clock.seal) + 0.6 * size)
-    half = point(pen.measure_text(clock.text).width / 2.0 + 0.3 * size, 0.65 * size)
-    var room = Rect { center: spot, half }
-
-    // A window that's too small for the controls may have nowhere to move it to.
-    if clock.footing != :safe and room.clear_of(taken, visible) is some(clear) { room = clear }
-
-    pen.line_cap = if clock.footing == :stranded { :square } else { :round }
-    draw_tag(pen, clock.text, room.center, size, clock.footing.ground, clock.footing.ink)
-    taken.push(room)
-  }
-
-  pen.line_cap = :round
-}
-
-fn draw_tag(pen: Pen, text: Str, spot: Point, size: F64, ground: Str, ink: Str) {
-  half = point(pen.measure_text(text).width / 2.0 - 0.35 * size, 0.0)
-  trace_line(pen, [spot - half, spot + half])
-  stroke_path(pen, ground, 1.2 * size)
-  pen.fill_style = ink
-  pen.fill_text(text, spot.x, spot.y)
-}
-
 pub fn draw(pen: Pen, labels: [Label], plates: [Plate], poses: [Pose], zoom: F64) {
-  size = choose_font(pen, zoom)
+  if labels.is_empty() { return }
+  font_size = choose_font(pen, zoom)
   for label in labels {
     var spot = poses[label.at].center
     if label.guest is some(seal) {
@@ -131,14 +60,7 @@ pub fn draw(pen: Pen, labels: [Label], plates: [Plate], poses: [Pose], zoom: F64
       draw_ring(pen, plates[label.at], spot)
       swimmers.draw_face(pen, seal, spot - point(0.0, 5.5), radius)
       if label.is_snug {
-        draw_tag(
-          pen,
-          "×2",
-          spot - point(0.0, radius + 4.0 + 0.6 * size),
-          size,
-          gold,
-          ink: "#2b1c00",
-        )
+        draw_snug_mark(pen, spot - point(0.0, radius + 4.0), font_size)
       }
 
       spot += point(0.0, radius + 3.0)
@@ -146,6 +68,12 @@ pub fn draw(pen: Pen, labels: [Label], plates: [Plate], poses: [Pose], zoom: F64
 
     write(pen, label.text, spot, halo: plates[label.at].strain)
   }
+}
+
+// `foot` is the middle of its bottom edge.
+fn draw_snug_mark(pen: Pen, foot: Point, font_size: F64) {
+  half = half_of_badge(pen, "×2", font_size)
+  draw_badge(pen, Rect { center: foot - point(0.0, half.y), half }, "×2", gold, ink: "#2b1c00")
 }
 
 // The halo keeps a number clear of the crack that runs under it.

@@ -1,5 +1,4 @@
 import ../rules/season { calm_sea, season_on }
-import ../rules/thin_ice { ovals, resting_on, warnings }
 
 test "each plate that a seal would choose has that seal's face, and crumbs have no number" {
   labels = level_labels(Game.showcase())
@@ -28,22 +27,4 @@ test "in a season, only free plates have numbers and rings, and a snug place is 
 test "two seals with one free pancake between them show one gold ring" {
   season = season_on(calm_sea([95, 135]), [[:ringed]], next: [:ribbon, :ribbon])
   expect season_labels(season) == [Label { at: 1, text: "135", guest: :ribbon, is_snug: true }]
-}
-
-test "each resting seal shows its own seconds, rounded up" {
-  var season = season_on(calm_sea([40, 95]), [[:ringed]], next: [:pup])
-  for _ in 0..315 { _ = season.tick(false) }
-
-  season.call_in()
-  expect clocks_of(season, []).map(clock => (clock.at, clock.text)) == [(1, "35 s"), (0, "45 s")]
-}
-
-fn tags_of(season: Season) -> List<(Text, Footing)> {
-  clocks_of(season, warnings(season)).map(clock => (clock.text, clock.footing))
-}
-
-test "a tag says in words and in color whether its seal is on thin ice, and has a spare" {
-  plates = ovals([(100, 0.86), (90, 0.93), (98, 0.92), (60, 0.91)])
-  expect tags_of(resting_on([:ringed, :pup, :ribbon], plates))
-    == [("! 45 s", :thin), ("45 s", :safe), ("!! 45 s", :stranded)]
 }

@@ -13,6 +13,7 @@ import ./rect { Rect }
 import ./sky { sky_over }
 import ./spray { Spray }
 import ./swimmers
+import ./tags
 import ./water
 
 pub type Scene { camera: Camera, spray: Spray, herd: Herd }
@@ -91,7 +92,7 @@ pub fn Scene.draw(self, pen: Pen, size: Point, controls: [Rect], session: Sessio
 
   if session is :season(season) and not is_over {
     covered = controls.map(control => @camera.to_sea(control))
-    labels.draw_clocks(pen, season, warnings, poses, visible, covered, @camera.zoom)
+    tags.draw(pen, tags.tags_of(season, warnings), poses, visible, covered, @camera.zoom)
   }
 
   pen.restore()
