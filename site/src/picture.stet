@@ -4,7 +4,7 @@ import page
 import ./drawing/rect { Rect }
 import ./drawing/scene { Scene }
 import ./play
-import ./rules/point { Point, point }
+import ./rules/point { origin, point }
 
 // A hidden tab gets no frames, so a long gap counts as a short one.
 const longest_frame_ms = 260.0
@@ -57,13 +57,13 @@ fn controls() -> List<Rect> {
   })
 }
 
-// Gives the canvas the screen's own pixels, and returns its size in CSS pixels.
-fn fit_to_screen(canvas: HTMLCanvasElement, pen: CanvasRenderingContext2D) -> Point {
+// Gives the canvas the screen's own pixels, and returns what it covers in CSS pixels.
+fn fit_to_screen(canvas: HTMLCanvasElement, pen: CanvasRenderingContext2D) -> Rect {
   size = point(F64(canvas.client_width), F64(canvas.client_height))
   density = min(window.device_pixel_ratio, 2.0)
   (width, height) = ((size.x * density).to_int_clamped(1), (size.y * density).to_int_clamped(1))
   if canvas.width != width { canvas.width = width }
   if canvas.height != height { canvas.height = height }
   pen.set_transform(density, 0, 0, density, 0, 0)
-  size
+  Rect.between(origin, size)
 }

@@ -5,6 +5,7 @@ import ./drawing/swimmers
 import ./rules/game { Game }
 import ./rules/levels { Level }
 import ./rules/plate { Plate }
+import ./rules/point { Point }
 import ./rules/sea { ticks_per_second }
 import ./rules/season
 import ./rules/thin_ice
