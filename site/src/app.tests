@@ -123,6 +123,16 @@ test "the sea itself can be held, and a touch that's canceled lets go" {
   expect not is_raised(tab)
 }
 
+test "a mouse that holds the sea lets go of the swell, even if it's released over the panel" {
+  tab = first_level()
+  tab.point_at(css("canvas"), 600.0, 200.0)
+  tab.pointer_down()
+  tab.point_at(css("h1"), 5.0, 5.0)
+  expect is_raised(tab)
+  tab.pointer_up()
+  expect not is_raised(tab)
+}
+
 test "a tap calls the seals in, whatever is holding the swell" {
   set_time_limit(180s)
 

@@ -1,5 +1,7 @@
 // The controls along the bottom, which change with the phase of the game.
+import browser
 import icons { Icon }
+import ./hold { hold_swell_on }
 import ./play
 import ./rules/almanac { last_season }
 import ./rules/game { Game }
@@ -144,12 +146,8 @@ view SwellButton() {
     autofocus
     aria-label="Hold for swell"
     aria-pressed={play.is_raised}
-    on.pointerdown={play.press_pointer(event)}
-    on.pointermove={}
-    on.pointerup={play.release(:pointer(event.id))}
-    on.pointercancel={play.release(:pointer(event.id))}
+    on.mount={hold_swell_on(element)}
     on.keydown.enter={play.press(:key("Enter"))}
-    on.contextmenu.prevent={}
   >
     <span class="tide" style.width="{(100.0 * @swell.height).round()}%"></span>
     <b>"Hold for swell"</b>

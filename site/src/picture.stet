@@ -3,6 +3,7 @@ import browser
 import page
 import ./drawing/rect { Rect }
 import ./drawing/scene { Scene }
+import ./hold { hold_swell_on }
 import ./play
 import ./rules/point { origin, point }
 
@@ -13,12 +14,10 @@ pub view Picture() {
   <canvas
     role="img"
     aria-label="A cold sea with {play.session.sea().plates.size.with_noun("plate", "plates")} of ice"
-    on.pointerdown={play.press_pointer(event)}
-    on.pointermove={}
-    on.pointerup={play.release(:pointer(event.id))}
-    on.pointercancel={play.release(:pointer(event.id))}
-    on.contextmenu.prevent={}
-    on.mount={await animate(element)}
+    on.mount={
+      hold_swell_on(element)
+      await animate(element)
+    }
   ></canvas>
 }
 

@@ -134,13 +134,6 @@ pub fn press(hold: Hold) {
   if @is_running and not @holds.has(hold) { @holds.push(hold) }
 }
 
-// A press on the sea also begins a game that's waiting.
-pub fn press_pointer(event: PointerEvent) {
-  if event.button != 0 { return }
-  begin()
-  press(:pointer(event.id))
-}
-
 pub fn release(hold: Hold) { @holds.retain(other => other != hold) }
 
 // The game moves in ticks of one length, so it plays the same on every screen.
