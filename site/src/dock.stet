@@ -7,6 +7,7 @@ import ./rules/almanac { last_season }
 import ./rules/game { Game }
 import ./rules/levels { Level }
 import ./rules/season { Season }
+import ./taps { Taps }
 import ./words
 
 // A player who's still tapping as the seals arrive mustn't press a button that they haven't seen.
@@ -102,13 +103,8 @@ view Helm() {
   </div>
 }
 
-// A browser makes no click from a tap that shared the screen with another finger, so lifting has to
-// call them in. If a click does follow, it mustn't call in a season's next party too.
 view CallButton(...button) {
-  var has_called = false
-
-  // Two fingers on the button make one tap.
-  var last_to_land: Int? = none
+  var taps = Taps()
 
   // A season goes on, and this button may now be disabled, so the swell's gets the focus back.
   fn call_in() {
@@ -116,21 +112,18 @@ view CallButton(...button) {
     if play.phase == :playing { Window.focus("swell") }
   }
 
+  fn land(event: PointerEvent) {
+    @taps.land(event)
+
+    // Or a tap would take the focus from the swell's button, after the finger has lifted.
+    if event.touch { event.prevent_default() }
+  }
+
   <button
     class="call"
-    on.pointerdown={
-      @last_to_land = event.id
-
-      // Or a tap would take the focus from the swell's button, after the finger has lifted.
-      if event.touch { event.prevent_default() }
-    }
-    on.pointerup={
-      // While the swell is held, it may lift anywhere.
-      is_on_button = 0.0 <= event.x <= event.width and 0.0 <= event.y <= event.height
-      @has_called = event.touch and event.id == @last_to_land and (is_on_button or play.is_raised)
-      if @has_called { call_in() }
-    }
-    on.click={if not @has_called or event.click_count == 0 { call_in() }}
+    on.pointerdown={land(event)}
+    on.pointerup={if @taps.lift(event, is_swell_held: play.is_raised) { call_in() }}
+    on.click={if @taps.is_new_tap(event) { call_in() }}
     ...
   >
     <Icon name={icons.megaphone}/>"Call them in"
