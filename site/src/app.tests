@@ -2,8 +2,8 @@ import test_tabs { BrowserTab, becomes_true, css, role, wait }
 import ./rules/advice { level_advice }
 import ./rules/game { Game }
 import ./visits {
-  begin_level, expect_controls_fit, expect_readable, first_level, follow_the_hint, is_raised,
-  open_level, seconds_left, swell_button, visit, win,
+  begin_level, expect_controls_fit, expect_readable, first_level, follow_the_hint, hint_of,
+  is_raised, open_level, seconds_left, swell_button, visit, win,
 }
 
 with test_tabs
@@ -80,7 +80,8 @@ test "winning the last level offers all the levels, and no next one" {
   set_time_limit(240s)
 
   tab = begin_level(8)
-  _ = follow_the_hint(tab, until: "Everyone has a place")
+  while not hint_of(tab).contains("Call them in") { follow_the_hint(tab, pace: 500ms) }
+
   tab.press("c")
   wait(3s)
   expect tab.texts(css("footer h2")) == ["The whole colony is asleep"]

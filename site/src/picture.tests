@@ -10,7 +10,7 @@ import ./rules/sea { ticks_per_second }
 import ./rules/season
 import ./rules/thin_ice
 import ./visits {
-  begin_crowded, begin_level, begin_season, first_level, is_raised, open_season, visit,
+  begin_crowded, begin_level, begin_season, first_level, follow_the_hint, open_season, visit,
 }
 
 with test_tabs
@@ -278,14 +278,7 @@ test "on a phone held sideways, a red tag that the hint would cover stands just 
   tab.set_frame_rate(5)
   open_season(tab, 4)
   tab.click("Begin")
-  for _ in 0..201 {
-    if tab.has_text(css(".hint"), "Call them in") { tab.press("c") }
-    if tab.has_text(css(".hint"), "Hold the swell") != is_raised(tab) {
-      if is_raised(tab) { tab.key_up("space") } else { tab.key_down("space") }
-    }
-
-    wait(400ms)
-  }
+  for _ in 0..201 { follow_the_hint(tab, pace: 400ms) }
 
   // The harp seal lies at the hint's top edge, 369 pixels from the left.
   above = tab.bounding_box(css(".hint")).y - 2.5

@@ -3,8 +3,8 @@ import test_tabs { BrowserTab, css, role, wait }
 import ./rules/almanac { parse_number }
 import ./rules/season { Season, played }
 import ./visits {
-  begin_crowded, begin_season, expect_controls_fit, expect_readable, follow_the_hint, is_raised,
-  number_field, open_level, open_season, seconds_left, swell_button, visit,
+  begin_crowded, begin_season, expect_controls_fit, expect_readable, follow_the_hint, hint_of,
+  is_raised, number_field, open_level, open_season, seconds_left, swell_button, visit,
 }
 
 with test_tabs
@@ -279,8 +279,10 @@ test "a tap calls in just one party, wherever another finger is, and whenever it
 test "the hint warns when the plate under a seal is cracking" {
   set_time_limit(240s)
 
-  expect follow_the_hint(begin_season(3), until: "The plate under")
-    == "The plate under a ribbon seal is cracking. Let go for a moment!"
+  tab = begin_season(3)
+  while not hint_of(tab).starts_with("The plate under") { follow_the_hint(tab, pace: 500ms) }
+
+  expect hint_of(tab) == "The plate under a ribbon seal is cracking. Let go for a moment!"
 }
 
 // Each resting seal's warning, or "" if it has none.

@@ -47,18 +47,17 @@ pub fn begin_level(number: Int) -> BrowserTab {
   tab
 }
 
-// Does as the hint says, twice a second, until it starts with these words or the play is over.
-pub fn follow_the_hint(tab: BrowserTab, until: Str) -> Text? {
-  loop {
-    hint = copy try tab.texts(css(".hint")).first()
-    if hint.starts_with(until) { return hint }
-    if hint.contains("Call them in") { tab.press("c") }
-    if hint.contains("Hold the swell") != is_raised(tab) {
-      if is_raised(tab) { tab.key_up("space") } else { tab.key_down("space") }
-    }
+pub fn hint_of(tab: BrowserTab) -> Text { tab.texts(css(".hint")).join("") }
 
-    wait(500ms)
+// Does just what the hint says, and keeps to that for this long. Calling a party in renews the
+// hint, so it's then read again.
+pub fn follow_the_hint(tab: BrowserTab, pace: Duration) {
+  if hint_of(tab).contains("Call them in") { tab.press("c") }
+  if hint_of(tab).contains("Hold the swell") != is_raised(tab) {
+    if is_raised(tab) { tab.key_up("space") } else { tab.key_down("space") }
   }
+
+  wait(pace)
 }
 
 pub fn is_inside(inner: BoundingBox, outer: BoundingBox) -> Bool {

@@ -3,6 +3,7 @@ import ../words
 import ./levels { Level }
 import ./sea { Weather, sea_of, ticks_per_second }
 import ./season { calm_sea, pancakes, season_on, with_sea }
+import ./session { Session, follow_the_hint, ticks_between_hints }
 
 fn begun(level: Level) -> Game {
   var game = Game(level)
@@ -16,35 +17,23 @@ test "the first advice suits the ice that a level starts with" {
   expect level_advice(begun(:first_ice)) == :round_off
 }
 
-test "someone who only follows the advice, a little late, wins every level" {
-  var game = begun(each(Level.all))
-  while game.phase == :playing {
-    is_raised = level_advice(game) is :round_off | :snap
-    for _ in 0..15 { _ = game.tick(is_raised) }
+// `pace` is the ticks from one reading of the hint to the next.
+fn does_the_hint_win(level: Level, pace: Int, seconds_at_briefing: Int = 0) -> Bool {
+  var session = Session.level(Game(level))
+  for _ in 0..seconds_at_briefing * ticks_per_second { _ = session.tick(false) }
 
-    game.call_in()
-  }
+  session.begin()
+  while session.phase() == :playing { follow_the_hint(edit session, pace) }
 
-  expect game.has_room_for_all()
+  session.has_room_for_all()
 }
 
-// It reads the hint as often as the page renews it, and does just what that says.
-fn follow_the_hint(level: Level, seconds_at_briefing: Int) -> Game {
-  var game = Game(level)
-  for _ in 0..seconds_at_briefing * ticks_per_second { _ = game.tick(false) }
-
-  game.begin()
-  while game.phase == :playing {
-    hint = level_advice(game)
-    if hint == :call_in { game.call_in() }
-    for _ in 0..12 { _ = game.tick(hint is :round_off | :snap) }
-  }
-
-  game
+test "someone who only follows the advice, a little late, wins every level" {
+  expect does_the_hint_win(each(Level.all), pace: 15)
 }
 
 test "following the hint wins every level, if it's begun at once" {
-  expect follow_the_hint(each(Level.all), 0).has_room_for_all()
+  expect does_the_hint_win(each(Level.all), pace: ticks_between_hints)
 }
 
 test "following the hint sees a snap through while other plates crack, and so wins" {
@@ -55,7 +44,7 @@ test "following the hint sees a snap through while other plates crack, and so wi
     (Level.steep_seas, 12),
     (Level.steep_seas, 29),
   )
-  expect follow_the_hint(level, seconds).has_room_for_all()
+  expect does_the_hint_win(level, pace: ticks_between_hints, seconds_at_briefing: seconds)
 }
 
 test "a season's advice counts only the free plates" {

@@ -1,8 +1,8 @@
 // How far model players get in seasons 1 to 20. README.md gives these figures.
-import ./advice { season_advice }
 import ./almanac { SeasonNumber }
 import ./samples { width_of }
 import ./season { Season }
+import ./session { Session, follow_the_hint, ticks_between_hints }
 
 fn begun(number: SeasonNumber) -> Season {
   var season = Season(number)
@@ -25,18 +25,15 @@ fn has_wide_free_plate(season: Season) -> Bool {
   season.sea.plates.any(plate => not taken.has(plate.id) and width_of(plate.outline) > 125.0)
 }
 
-// It reads the hint as often as the page renews it, and does just what that says. It also checks
-// that it's never asked for a snap in vain.
-fn follow_the_hint(number: SeasonNumber) -> Season {
-  var season = begun(number)
-  while season.phase() == :playing {
-    hint = season_advice(season)
-    if hint == :snap { expect has_wide_free_plate(season) }
-    if hint == :call_in { season.call_in() }
-    for _ in 0..12 { _ = season.tick(hint is :round_off | :snap) }
+// It also checks that it's never asked for a snap in vain.
+fn play_by_the_hint(number: SeasonNumber) -> Season {
+  var session = Session.season(begun(number))
+  loop {
+    :season(season) = session else panic("the season has become a level")
+    if season.phase() == :over { return season }
+    if session.advice() == :snap { expect has_wide_free_plate(season) }
+    follow_the_hint(edit session, ticks_between_hints)
   }
-
-  season
 }
 
 // The party and the score that each season ended with.
@@ -79,7 +76,7 @@ test "never holding or always holding ends each season by its fourth party" {
 test "following the hint sees the eighth party arrive in at least half of the seasons" {
   set_time_limit(240s)
 
-  seasons = List.filled_by(20, at => follow_the_hint(at + 1))
+  seasons = List.filled_by(20, at => play_by_the_hint(at + 1))
   long = seasons.count(season => season.colony.guests.any(guest => guest.party == 8))
   expect long >= 10
 
@@ -91,7 +88,7 @@ test "following the hint sees the eighth party arrive in at least half of the se
 test "the hint asks for no snap in vain, in seasons that run short of wide plates" {
   set_time_limit(120s)
 
-  reached = [20, 54, 67, 89].map(number => follow_the_hint(number).party_number)
+  reached = [20, 54, 67, 89].map(number => play_by_the_hint(number).party_number)
   expect reached[1] > 8 and reached[3] > 6
 }
 
