@@ -1,6 +1,5 @@
 import ../rules/point { distance, point }
-import ../rules/sea { Weather, sea_of }
-import ../rules/season { calm_sea, pancakes, season_on, with_sea }
+import ../rules/season { pancakes, season_on, steep_waves, with_plates }
 import ./ice
 
 // Runs the season for this long, and draws a frame at every tick.
@@ -17,7 +16,7 @@ fn is_lying_on(swimmer: Swimmer, plate: Plate) -> Bool {
 }
 
 test "a seal lies on its plate while the next party swims, and then floats out of sight on it" {
-  var season = season_on(calm_sea([40, 95]), [[:ringed]], next: [:pup]), herd = Herd()
+  var season = season_on(pancakes([40, 95]), [[:ringed]], next: [:pup]), herd = Herd()
   herd.watch(edit season, 2)
   expect herd.swimmers().map(it => (it.seal, it.is_on_ice())) == [(:ringed, true), (:pup, false)]
   expect is_lying_on(herd.swimmers()[0], season.sea.plates[1]) and herd.drifters.is_empty()
@@ -32,11 +31,10 @@ test "a seal lies on its plate while the next party swims, and then floats out o
 }
 
 test "a seal that slips moves to its new plate, and one that's lost swims away" {
-  weather = Weather { cold: 0.0, full_span: 105.0 }
-  var season = season_on(sea_of(weather, pancakes([200, 201])), [[:harp, :harp]], next: [])
+  var season = season_on(pancakes([200, 201]), [[:harp, :harp]], next: [], weather: steep_waves)
   var herd = Herd()
   herd.watch(edit season, 2)
-  season = with_sea(season, sea_of(weather, season.sea.plates + pancakes([20, 21, 22, 150])[3..]))
+  season = with_plates(season, season.sea.plates + pancakes([20, 21, 22, 150])[3..])
   for _ in 0..8 {
     herd.watch(edit season, 1, is_raised: true)
     expect herd.swimmers().count(it => it.is_on_ice()) == season.colony.taken().size

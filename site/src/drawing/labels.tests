@@ -1,4 +1,4 @@
-import ../rules/season { calm_sea, season_on }
+import ../rules/season { pancakes, season_on }
 
 test "each plate that a seal would choose has that seal's face, and crumbs have no number" {
   labels = level_labels(Game.showcase())
@@ -16,7 +16,7 @@ test "a plate's number is its size" {
 }
 
 test "in a season, only free plates have numbers and rings, and a snug place is marked" {
-  season = season_on(calm_sea([95, 136, 135, 30, 29]), [[:ringed]], next: [:ribbon, :ribbon])
+  season = season_on(pancakes([95, 136, 135, 30, 29]), [[:ringed]], next: [:ribbon, :ribbon])
   expect season_labels(season) == [
     Label { at: 1, text: "136", guest: :ribbon },
     Label { at: 2, text: "135", guest: :ribbon, is_snug: true },
@@ -25,6 +25,6 @@ test "in a season, only free plates have numbers and rings, and a snug place is 
 }
 
 test "two seals with one free pancake between them show one gold ring" {
-  season = season_on(calm_sea([95, 135]), [[:ringed]], next: [:ribbon, :ribbon])
+  season = season_on(pancakes([95, 135]), [[:ringed]], next: [:ribbon, :ribbon])
   expect season_labels(season) == [Label { at: 1, text: "135", guest: :ribbon, is_snug: true }]
 }

@@ -1,8 +1,8 @@
-import ../rules/season { calm_sea, season_on }
-import ../rules/thin_ice { ovals, resting_on, warnings }
+import ../rules/season { pancakes, season_on }
+import ../rules/thin_ice { ovals, warnings }
 
 test "each resting seal shows its own seconds, rounded up" {
-  var season = season_on(calm_sea([40, 95]), [[:ringed]], next: [:pup])
+  var season = season_on(pancakes([40, 95]), [[:ringed]], next: [:pup])
   for _ in 0..315 { _ = season.tick(false) }
 
   season.call_in()
@@ -15,6 +15,6 @@ fn shown(season: Season) -> List<(Text, Footing)> {
 
 test "a tag says in words and in color whether its seal is on thin ice, and has a spare" {
   plates = ovals([(100, 0.86), (90, 0.93), (98, 0.92), (60, 0.91)])
-  expect shown(resting_on([:ringed, :pup, :ribbon], plates))
+  expect shown(season_on(plates, [[:ringed], [:pup], [:ribbon]]))
     == [("! 45 s", :thin), ("45 s", :safe), ("!! 45 s", :stranded)]
 }

@@ -1,8 +1,8 @@
 import random
 import ../words
 import ./levels { Level }
-import ./sea { Weather, sea_of, ticks_per_second }
-import ./season { calm_sea, pancakes, season_on, with_sea }
+import ./sea { Weather, ticks_per_second }
+import ./season { pancakes, season_on, steep_waves, with_plates }
 import ./session { Session, follow_the_hint, ticks_between_hints }
 
 fn begun(level: Level) -> Game {
@@ -48,30 +48,30 @@ test "following the hint sees a snap through while other plates crack, and so wi
 }
 
 test "a season's advice counts only the free plates" {
-  expect season_advice(season_on(calm_sea([95, 135]), [], [:ribbon, :ribbon])) == :call_in
-  expect season_advice(season_on(calm_sea([95, 135]), [[:ringed]], [:ribbon, :ribbon]))
+  expect season_advice(season_on(pancakes([95, 135]), [], next: [:ribbon, :ribbon])) == :call_in
+  expect season_advice(season_on(pancakes([95, 135]), [[:ringed]], next: [:ribbon, :ribbon]))
     == :grow(:ribbon)
 }
 
-// A season whose seas are as steep as a real one's, where a full swell snaps a pancake of 250 kg.
-fn season_among(plates: [Plate], resting: [Seal], next: [Seal]) -> Season {
-  season_on(sea_of(Weather { cold: 0.0 }, plates), resting.map(seal => [seal]), next)
-}
+// They're as steep as a real season's, where a full swell snaps a pancake of 250 kg.
+const real_waves = Weather { cold: 0.0 }
 
 test "two pups with one plate are told to snap it only if a full swell can" {
-  expect season_advice(season_among(pancakes([100]), [], [:pup, :pup])) == :grow(:pup)
-  expect season_advice(season_among(pancakes([300]), [], [:pup, :pup])) == :snap
+  (kilos, wanted) = each((100, Advice.grow(:pup)), (300, Advice.snap))
+  season = season_on(pancakes([kilos]), [], next: [:pup, :pup], weather: real_waves)
+  expect season_advice(season) == wanted
 }
 
 test "a wide plate is no reason to snap if it's taken, or if its halves wouldn't serve" {
-  expect season_advice(season_among(pancakes([100, 300]), [:harp], [:pup, :pup])) == :grow(:pup)
-  expect season_advice(season_among(pancakes([100, 300]), [], [:harp, :pup, :pup])) == :grow(:pup)
+  plates = pancakes([100, 300])
+  taken = season_on(plates, [[:harp]], next: [:pup, :pup], weather: real_waves)
+  needed = season_on(plates, [], next: [:harp, :pup, :pup], weather: real_waves)
+  expect season_advice(taken) == :grow(:pup) and season_advice(needed) == :grow(:pup)
 }
 
 test "a crack under a resting seal comes before any other advice, until it has healed" {
   // Its halves would still bear the pup, and the next party has its places.
-  sea = sea_of(Weather { cold: 0.0, full_span: 105.0 }, pancakes([200]))
-  var season = season_on(sea, [[:pup]], [])
+  var season = season_on(pancakes([200]), [[:pup]], next: [], weather: steep_waves)
   while season.sea.plates[0].strain == 0.0 {
     expect season_advice(season) == :call_in
     _ = season.tick(true)
@@ -93,14 +93,14 @@ fn hint_once_cracked(edit season: Season, ids: [Int]) -> Text {
 }
 
 test "the hint names the seal whose plate is cracking, and not the one that came first" {
-  var season = season_among(pancakes([40, 300]), [:pup, :harp], [])
+  var season = season_on(pancakes([40, 300]), [[:pup], [:harp]], next: [], weather: real_waves)
   expect season.colony.taken() == [40, 300]
   expect hint_once_cracked(edit season, [300])
     == "The plate under a harp seal is cracking. Let go for a moment!"
 }
 
 test "once two seals' plates are cracking, the hint names the one that came first" {
-  var season = season_among(pancakes([300, 310]), [:pup, :harp], [])
+  var season = season_on(pancakes([300, 310]), [[:pup], [:harp]], next: [], weather: real_waves)
   expect season.colony.taken() == [300, 310]
   expect hint_once_cracked(edit season, [310])
     == "The plate under a harp seal is cracking. Let go for a moment!"
@@ -120,23 +120,23 @@ fn advice_until_a_snap(take season: Season) -> List<Advice> {
 
 test "a crack in another free plate doesn't stop the hint asking for a snap" {
   // The hooded seal needs the whole of the smaller plate, and both crack.
-  expect advice_until_a_snap(season_among(pancakes([300, 500]), [], [:hooded, :pup, :pup]))
-    == [:snap]
+  season = season_on(pancakes([300, 500]), [], next: [:hooded, :pup, :pup], weather: real_waves)
+  expect advice_until_a_snap(season) == [:snap]
 }
 
 test "a crack under a resting seal does stop it" {
-  expect advice_until_a_snap(season_among(pancakes([300, 310]), [:harp], [:pup, :pup]))
-    == [:snap, :crack_under(:harp)]
+  season = season_on(pancakes([300, 310]), [[:harp]], next: [:pup, :pup], weather: real_waves)
+  expect advice_until_a_snap(season) == [:snap, :crack_under(:harp)]
 }
 
 test "a party with a plate for each seal is warned when one that it needs cracks" {
-  expect advice_until_a_snap(season_among(pancakes([300, 310]), [], [:hooded, :pup]))
-    == [:call_in, :ease_off]
+  season = season_on(pancakes([300, 310]), [], next: [:hooded, :pup], weather: real_waves)
+  expect advice_until_a_snap(season) == [:call_in, :ease_off]
 }
 
 test "so is one that's short of plates, if none is worth snapping" {
-  expect advice_until_a_snap(season_among(pancakes([100, 300]), [], [:hooded, :pup, :pup]))
-    == [:grow(:pup), :ease_off]
+  season = season_on(pancakes([100, 300]), [], next: [:hooded, :pup, :pup], weather: real_waves)
+  expect advice_until_a_snap(season) == [:grow(:pup), :ease_off]
 }
 
 test "whichever free plates are cracking, it asks for a snap just if it would with none" (
@@ -147,14 +147,15 @@ test "whichever free plates are cracking, it asks for a snap just if it would wi
     // A plate's id is its size, so no two sizes are the same.
     sizes = List.filled_by(1 + rng.below(5), at => 30 + 10 * rng.below(120) + at)
     party = List.filled_by(2 + rng.below(5), _ => Seal.all[rng.below(Seal.all.size)])
-    whole = season_among(pancakes(sizes), List.filled(rng.below(2), Seal.pup), party)
+    resting = List<List<Seal>>.filled(rng.below(2), [:pup])
+    whole = season_on(pancakes(sizes), resting, next: party, weather: real_waves)
 
-    var plates = whole.sea.plates
+    var plates = copy whole.sea.plates
     for edit plate in plates {
       if rng.chance(0.5) and not whole.colony.taken().has(plate.id) { plate.bend(0.0, 0.5) }
     }
 
-    cracked = with_sea(whole, sea_of(whole.sea.weather, plates))
+    cracked = with_plates(whole, plates)
     expect (season_advice(cracked) == :snap) == (season_advice(whole) == :snap)
   }
 }

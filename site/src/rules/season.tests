@@ -1,4 +1,5 @@
-// The ticket's cases, on seas that are laid out by hand.
+// A season's rules, mostly on seas that are laid out by hand. Other tests lay theirs out with
+// `season_on` too.
 import random
 import ./plate { Plate, area_for }
 import ./point { Point, point, toward }
@@ -8,7 +9,12 @@ import ./shapes
 import ./swell { Swell }
 
 const second = ticks_per_second
+
+// Nothing grows, joins or snaps.
 const no_frost = Weather { cold: 0.0, full_span: 1e4 }
+
+// Nothing grows or joins, and a full swell snaps a pancake of 200 kg, but not one of 150.
+pub const steep_waves = Weather { cold: 0.0, full_span: 105.0 }
 
 // Its id is its size to start with.
 fn disc(kilos: Int, center: Point, rim: F64 = 1.0) -> Plate {
@@ -21,26 +27,37 @@ pub fn pancakes(sizes: [Int]) -> List<Plate> {
   List.filled_by(sizes.size, at => disc(sizes[at], toward(F64(at)) * 900.0))
 }
 
-// A season in play, in which each of these parties has been called in, and `next` is on its way.
-pub fn season_on(take sea: Sea, parties: [List<Seal>], next: [Seal]) -> Season {
+// A season in play. Each of `parties` has been called in, and rests on the first plates in the list
+// that have room for it. `next` is on its way, and by default is too heavy for most plates.
+pub fn season_on(
+  plates: [Plate],
+  parties: [List<Seal>],
+  next: List<Seal> = [:hooded, :hooded],
+  weather: Weather = no_frost,
+  swell: Swell = Swell {},
+) -> Season {
+  sea = sea_of(weather, [], swell)
   var season = Season { number: 1, sea, colony: Colony(), party: Party([]), has_begun: true }
   for seals in parties {
     season.party = Party(seals)
+    while not season.has_room_for_all() {
+      season = with_plates(season, plates[..season.sea.plates.size + 1])
+    }
+
     season.call_in()
   }
 
   expect season.party_number == parties.size + 1
-  season.party = Party(next)
-  season
+  with_party(with_plates(season, plates), next)
 }
 
-pub fn with_sea(season: Season, take sea: Sea) -> Season { Season { ..season, sea } }
+pub fn with_plates(season: Season, plates: [Plate]) -> Season {
+  Season { ..season, sea: sea_of(season.sea.weather, plates, season.sea.swell) }
+}
 
 pub fn with_party(season: Season, seals: [Seal]) -> Season {
   Season { ..season, party: Party(seals) }
 }
-
-pub fn calm_sea(sizes: [Int]) -> Sea { sea_of(no_frost, pancakes(sizes)) }
 
 fn Season.run(edit self, ticks: Int, is_raised: Bool = false) {
   for _ in 0..ticks { _ = @tick(is_raised) }
@@ -63,7 +80,7 @@ fn Season.arrive_at_the_slip(edit self) {
 }
 
 test "a party arrives after 40 seconds, and the next one's clock starts at once" {
-  var season = season_on(calm_sea([40, 41]), [], next: [:pup, :pup])
+  var season = season_on(pancakes([40, 41]), [], next: [:pup, :pup])
   season.run(40 * second - 1)
   expect season.colony.guests.is_empty() and season.seconds_left() == 1
   season.run(1)
@@ -72,7 +89,7 @@ test "a party arrives after 40 seconds, and the next one's clock starts at once"
 }
 
 test "two ribbon seals take the free pancakes, and only the one on 135 kg scores double" {
-  var season = season_on(calm_sea([95, 135, 136]), [[:ringed]], next: [:ribbon, :ribbon])
+  var season = season_on(pancakes([95, 135, 136]), [[:ringed]], next: [:ribbon, :ribbon])
   season.run(second)
   season.call_in()
   expect season.plates() == [95, 135, 136] and season.seconds_left() == 40
@@ -86,7 +103,7 @@ test "two ribbon seals take the free pancakes, and only the one on 135 kg scores
 }
 
 test "a party that would need a taken plate can't be called in" {
-  var season = season_on(calm_sea([95, 135]), [[:ringed]], next: [:ribbon, :ribbon])
+  var season = season_on(pancakes([95, 135]), [[:ringed]], next: [:ribbon, :ribbon])
   expect season.prospects().map(fate => fate is :resting(_)) == [true, false]
   season.call_in()
   expect season.party_number == 2 and season.plates() == [95]
@@ -97,8 +114,7 @@ test "a pup that's chipped off its plate chooses after the ringed seals that arr
   var ram = disc(25, point(-120.0, 0.0), rim: 0.0)
   ram.velocity = point(300.0, 0.0)
   plates = [disc(30, point(0.0, 0.0)), ram] + pancakes(spare)
-  sea = sea_of(no_frost, plates, Swell { height: 1.0 })
-  var season = season_on(sea, [[:pup]], next: [:ringed, :ringed])
+  var season = season_on(plates, [[:pup]], next: [:ringed, :ringed], swell: Swell { height: 1.0 })
 
   season.now = 25 * second
   season.arrive_at_the_slip()
@@ -113,9 +129,7 @@ test "a pup that's chipped off its plate chooses after the ringed seals that arr
 test "a harp seal whose plate snaps chooses before the one that arrives in that tick" {
   // The waves are too steep for the 200 kg plate, and for no other.
   plates = pancakes([200, 150, 35])
-  weather = Weather { cold: 0.0, full_span: 105.0 }
-  var season = season_on(sea_of(weather, plates[..1]), [[:harp]], next: [:harp, :pup])
-  season.sea = sea_of(weather, plates)
+  var season = season_on(plates, [[:harp]], next: [:harp, :pup], weather: steep_waves)
   season.arrive_at_the_slip()
   expect season.kilos_of(200) is none and season.plates() == [150, none, 35]
   expect season.colony.guests[1].fate == :lost(:too_small) and season.phase() == :playing
@@ -123,7 +137,7 @@ test "a harp seal whose plate snaps chooses before the one that arrives in that 
 
 test "taken plates grow and join nothing, even one that had begun to freeze on" {
   plates = [disc(35, point(-23.0, 0.0)), disc(36, point(23.0, 0.0)), disc(50, point(0.0, 44.0))]
-  var season = season_on(sea_of(Weather {}, plates), [], next: [:pup, :pup])
+  var season = season_on(plates, [], next: [:pup, :pup], weather: Weather {})
   season.run(second)
   expect season.sea.bonds.size == 3
   season.call_in()
@@ -133,8 +147,8 @@ test "taken plates grow and join nothing, even one that had begun to freeze on" 
 }
 
 test "a plate that floats away lets the ice grow again, and isn't offered to the next seal" {
-  sea = sea_of(Weather { most_kilos: 340.0, full_span: 1e4 }, pancakes([300, 45]))
-  var season = season_on(sea, [[:hooded]], next: [:hooded])
+  weather = Weather { most_kilos: 340.0, full_span: 1e4 }
+  var season = season_on(pancakes([300, 45]), [[:hooded]], next: [:hooded], weather)
   season.ticks_left = 45 * second
   season.run(45 * second - 1)
   expect season.sea.plates.map(plate => plate.kilos()) == [300, 45]
@@ -149,14 +163,14 @@ test "a plate that floats away lets the ice grow again, and isn't offered to the
 test "the third loss ends the season, once the rest of that party has chosen" {
   // Two bearded seals are lost, and then a harp seal and two snug ribbon seals float away.
   var season =
-    season_on(calm_sea([220, 91, 92, 40]), [[:harp, :ribbon, :ribbon]], [:bearded, :bearded])
+    season_on(pancakes([220, 91, 92, 40]), [[:harp, :ribbon, :ribbon]], next: [:bearded, :bearded])
   season.run(45 * second)
   season.party = Party([:pup])
   season.call_in()
   expect season.score() == 500 and season.colony.lost_count() == 2 and season.phase() == :playing
 
   free = [disc(100, point(500.0, 0.0)), disc(400, point(-500.0, 0.0), rim: 0.5)]
-  season.sea = sea_of(no_frost, season.sea.plates + free)
+  season = with_plates(season, season.sea.plates + free)
   season.party = Party([:bearded, :ringed])
   season.run(40 * second)
   expect season.colony.guests[6].fate == :lost(:not_pancakes) and season.plates()[7] == 100
@@ -171,8 +185,8 @@ test "the third loss ends the season, once the rest of that party has chosen" {
 }
 
 test "a slip can end the season, and the party that was on its way never arrives" {
-  sea = sea_of(Weather { cold: 0.0, full_span: 105.0 }, pancakes([200, 201, 202]))
-  var season = season_on(sea, [[:harp, :harp, :harp]], next: [:pup, :pup])
+  plates = pancakes([200, 201, 202])
+  var season = season_on(plates, [[:harp, :harp, :harp]], next: [:pup, :pup], weather: steep_waves)
   season.run(60 * second, is_raised: true)
   expect season.phase() == :over and season.score() == 0
   expect season.party_number == 2 and season.colony.guests.size == 3

@@ -1,14 +1,12 @@
-// The ticket's cases, on seas that are laid out by hand.
+// Warnings of thin ice, on seas that are laid out by hand.
 import math { pi, tau }
 import ./almanac { SeasonNumber }
 import ./outline { Outline }
 import ./plate { area_for }
 import ./point { Point, origin, point, toward }
-import ./sea { Weather, sea_of, ticks_per_second }
-import ./season { played, season_on, with_party, with_sea }
+import ./sea { Weather, ticks_per_second }
+import ./season { played, season_on, with_party, with_plates }
 import ./swell { Swell }
-
-const no_frost = Weather { cold: 0.0, full_span: 1e4 }
 
 // An oval whose tips point left and right. Its id is its size to start with.
 pub fn oval(kilos: Int, roundness: F64, center: Point, rim: F64 = 1.0) -> Plate {
@@ -27,24 +25,6 @@ pub fn ovals(shapes: [(Int, F64)]) -> List<Plate> {
   List.filled_by(shapes.size, at => oval(shapes[at].0, shapes[at].1, toward(F64(at)) * 900.0))
 }
 
-// Each seal came in a party of its own, and rests on the plate at its position in the list.
-pub fn resting_on(
-  seals: [Seal],
-  plates: [Plate],
-  next: List<Seal> = [:hooded, :hooded],
-  weather: Weather = no_frost,
-  swell: Swell = Swell {},
-) -> Season {
-  var season = season_on(sea_of(weather, []), [], next: [])
-  for at, seal in seals {
-    season = with_party(with_sea(season, sea_of(weather, plates[..at + 1])), [seal])
-    season.call_in()
-    expect season.colony.guests[at].plate() == plates[at].id
-  }
-
-  with_party(with_sea(season, sea_of(weather, plates, swell)), next)
-}
-
 // Each warning's seal, and the kilos of its spare.
 fn spares(season: Season) -> List<(Int, Int?)> {
   warnings(season).map(warning => (warning.guest, warning.spare?.raft.kilos))
@@ -59,8 +39,8 @@ test "a seal is on thin ice just while its plate bears less than 1.1 times its w
     (Seal.hooded, 264),
     (Seal.bearded, 396),
   )
-  expect spares(resting_on([seal], ovals([(enough, 0.92)]))) == []
-  expect spares(resting_on([seal], ovals([(enough - 1, 0.92)]))) == [(0, none)]
+  expect spares(season_on(ovals([(enough, 0.92)]), [[seal]])) == []
+  expect spares(season_on(ovals([(enough - 1, 0.92)]), [[seal]])) == [(0, none)]
 }
 
 test "a harp seal is on thin ice at 87.9% round, until knocks have made its plate 88% round" {
@@ -70,7 +50,7 @@ test "a harp seal is on thin ice at 87.9% round, until knocks have made its plat
     ram
   })
 
-  var season = resting_on([:harp], [oval(200, 0.879, origin)] + rams, swell: Swell { height: 1.0 })
+  var season = season_on([oval(200, 0.879, origin)] + rams, [[:harp]], swell: Swell { height: 1.0 })
   for _ in 0..20 * ticks_per_second {
     if season.sea.plates[0].outline.roundness() >= 0.88 { break }
     expect spares(season) == [(0, none)]
@@ -85,7 +65,7 @@ test "a harp seal is on thin ice at 87.9% round, until knocks have made its plat
 pub fn ringed_seal_with_a_spare() -> Season {
   free =
     ovals([(80, 0.91), (55, 0.91), (72, 0.91)]) + [oval(65, 0.91, point(0.0, -900.0), rim: 0.5)]
-  resting_on([:ringed], [oval(62, 0.915, origin)] + free)
+  season_on([oval(62, 0.915, origin)] + free, [[:ringed]])
 }
 
 test "a spare is the smallest free pancake that bears the seal, which takes it when it slips" {
@@ -94,7 +74,7 @@ test "a spare is the smallest free pancake that bears the seal, which takes it w
 
   leaves_at = season.colony.guests[0].leaves_at
   chipped = Plate(62, oval(59, 0.91, origin).outline, rim: 1.0)
-  season = with_sea(season, sea_of(no_frost, [chipped] + season.sea.plates[1..]))
+  season = with_plates(season, [chipped] + season.sea.plates[1..])
   _ = season.tick(false)
   expect season.colony.guests[0].plate() == 72 and season.colony.guests[0].leaves_at == leaves_at
   expect spares(season) == []
@@ -102,7 +82,7 @@ test "a spare is the smallest free pancake that bears the seal, which takes it w
 
 test "a seal has a spare from the tick in which a calm has grown one, and a safe pup never has" {
   plates = ovals([(100, 0.86), (90, 0.93), (58, 0.91)])
-  var season = resting_on([:ringed, :pup], plates, weather: Weather {})
+  var season = season_on(plates, [[:ringed], [:pup]], weather: Weather {})
   while season.sea.plates[2].kilos() < 60 {
     expect spares(season) == [(0, none)]
     _ = season.tick(false)
@@ -112,7 +92,7 @@ test "a seal has a spare from the tick in which a calm has grown one, and a safe
 }
 
 test "a pup floats away on its thin plate and scores, and its spare stays free" {
-  var season = resting_on([:pup], ovals([(32, 0.92), (40, 0.92)]))
+  var season = season_on(ovals([(32, 0.92), (40, 0.92)]), [[:pup]])
   for _ in 0..45 * ticks_per_second {
     expect spares(season) == [(0, 40)]
     _ = season.tick(false)
@@ -127,7 +107,7 @@ test "a pup floats away on its thin plate and scores, and its spare stays free" 
 
 test "there's no warning once the season is over" {
   plates = ovals([(100, 0.86), (70, 0.92)])
-  var season = resting_on([:ringed], plates, next: [:hooded, :hooded, :hooded])
+  var season = season_on(plates, [[:ringed]], next: [:hooded, :hooded, :hooded])
   for _ in 0..40 * ticks_per_second - 1 { _ = season.tick(false) }
 
   expect spares(season) == [(0, 70)]
@@ -137,19 +117,19 @@ test "there's no warning once the season is over" {
 }
 
 test "two seals never have the same spare: the heavier gets it, or the earlier among equals" {
-  expect spares(resting_on([:pup, :ringed], ovals([(31, 0.92), (62, 0.92), (72, 0.92)])))
-    == [(1, 72), (0, none)]
-  expect spares(resting_on([:pup, :pup], ovals([(32, 0.92), (31, 0.92), (50, 0.92), (40, 0.92)])))
-    == [(0, 40), (1, 50)]
+  unequal = season_on(ovals([(31, 0.92), (62, 0.92), (72, 0.92)]), [[:pup], [:ringed]])
+  expect spares(unequal) == [(1, 72), (0, none)]
+  equal = season_on(ovals([(32, 0.92), (31, 0.92), (50, 0.92), (40, 0.92)]), [[:pup], [:pup]])
+  expect spares(equal) == [(0, 40), (1, 50)]
 }
 
 test "a plate with a gold ring isn't a spare, but a seal that slips can still take it" {
   plates = ovals([(62, 0.92), (72, 0.92), (80, 0.92)])
-  expect spares(resting_on([:ringed], plates, next: [:ringed, :hooded])) == [(0, 80)]
+  expect spares(season_on(plates, [[:ringed]], next: [:ringed, :hooded])) == [(0, 80)]
 
-  var season = resting_on([:ringed], plates, next: [:ringed, :ringed])
+  var season = season_on(plates, [[:ringed]], next: [:ringed, :ringed])
   expect spares(season) == [(0, none)] and season.has_room_for_all()
-  season = with_sea(season, sea_of(no_frost, plates[1..]))
+  season = with_plates(season, plates[1..])
   _ = season.tick(false)
   expect season.colony.guests[0].plate() == 72 and not season.has_room_for_all()
 }
@@ -164,11 +144,12 @@ test "if every seal that has a spare slipped at once, all would find places, and
   own = resting.map(seal => (seal.kilos, 0.92))
   laid_out = ovals(own + sizes.map(kilos => (kilos, 0.92)))
   plates = List.filled_by(9, at => Plate(at, laid_out[at].outline, rim: 1.0))
-  var season = resting_on(resting, plates, next)
+  var season = season_on(plates, resting.map(seal => [seal]), next)
+  expect season.colony.taken() == [0, 1, 2]
   placed = season.prospects().count(fate => fate is :resting(_))
   slipping = warnings(season).filter(it => it.spare is not none).map(it => it.guest)
 
-  season = with_sea(season, sea_of(no_frost, plates.filter(plate => not slipping.has(plate.id))))
+  season = with_plates(season, plates.filter(plate => not slipping.has(plate.id)))
   _ = season.tick(false)
   expect season.colony.lost_count() == 0
   expect season.prospects().count(fate => fate is :resting(_)) == placed
