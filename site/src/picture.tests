@@ -26,20 +26,28 @@ fn played(level: Level, calm: Int, swell: Int) -> Game {
   game
 }
 
-fn color_over(tab: BrowserTab, game: Game, spot: Point) -> TestColor {
-  color_among(tab, game.sea.plates, spot)
-}
-
 fn camera_over(tab: BrowserTab, plates: [Plate]) -> Camera {
   box = tab.bounding_box(css("#pool"))
   half = point(box.width, box.height) / 2.0
   Camera.fitting(Rect { center: point(box.x, box.y) + half, half }, plates)
 }
 
-fn color_among(tab: BrowserTab, plates: [Plate], spot: Point) -> TestColor {
-  camera = camera_over(tab, plates)
+fn color_over(tab: BrowserTab, camera: Camera, spot: Point) -> TestColor {
   pixel = camera.center + spot * camera.zoom
   tab.color_at(css("canvas"), pixel.x, pixel.y)
+}
+
+// Whether at least two of three corners are gold, since something may lie over one. `center` is
+// where the plate is drawn.
+fn has_gold_ring(tab: BrowserTab, camera: Camera, plate: Plate, center: Point) -> Bool {
+  corners = plate.outline.corners
+  golden = [0, 1, 2].count(third => {
+    corner = corners[third * corners.size / 3]
+    color = color_over(tab, camera, center + corner - plate.outline.center)
+    color.r > color.b + 60
+  })
+
+  golden >= 2
 }
 
 test "the panel and the canvas show each pup on the plate that the rules give it" {
@@ -61,8 +69,9 @@ test "the panel and the canvas show each pup on the plate that the rules give it
 
   // A pup's fur is warm, and ice is cold. Both are far paler than the water, and a pancake is
   // white.
+  camera = camera_over(tab, game.sea.plates)
   for plate in game.sea.plates {
-    color = color_over(tab, game, plate.outline.center)
+    color = color_over(tab, camera, plate.outline.center)
     expect color.g > 140 and (color.r > color.b) == chosen.any(other => other.id == plate.id)
     if plate.is_pancake() { expect color.r > 190 }
   }
@@ -89,33 +98,29 @@ test "during play, gold rings go round the chosen plates and no others" {
 
   game = played(:first_ice, calm: 0, swell: 12)
   expect game.has_room_for_all()
+  camera = camera_over(tab, game.sea.plates)
   for at, plate in game.sea.plates {
-    shift = ice.pose_of(plate, game.sea.swell, 0.0).center - plate.outline.center
-    corners = plate.outline.corners
-    golden = [0, 1, 2].count(third => {
-      color = color_over(tab, game, corners[third * corners.size / 3] + shift)
-      color.r > color.b + 60
-    })
-
-    expect (golden >= 2) == game.places().has(at)
+    center = ice.pose_of(plate, game.sea.swell, 0.0).center
+    expect has_gold_ring(tab, camera, plate, center) == game.places().has(at)
   }
 }
 
-// `fur` and `head` are the colors in the middle of its back and on its brow.
-data Guest { name: Text, kilos: Int, fur: (Int, Int, Int), head: (Int, Int, Int) }
+// How a kind of seal should look on the page. `fur` and `head` are the colors in the middle of its
+// back and on its brow.
+data Look { name: Text, kilos: Int, fur: (Int, Int, Int), head: (Int, Int, Int) }
 
-const hooded = Guest { name: "Hooded seal", kilos: 240, fur: (143, 159, 178), head: (92, 103, 120) }
-const harp = Guest { name: "Harp seal", kilos: 140, fur: (203, 203, 196), head: (86, 90, 100) }
-const ribbon = Guest { name: "Ribbon seal", kilos: 90, fur: (61, 52, 52), head: (90, 76, 72) }
-const ringed = Guest { name: "Ringed seal", kilos: 60, fur: (111, 127, 138), head: (131, 147, 157) }
-const pup = Guest { name: "Pup", kilos: 30, fur: (255, 243, 217), head: (255, 250, 236) }
+const hooded = Look { name: "Hooded seal", kilos: 240, fur: (143, 159, 178), head: (92, 103, 120) }
+const harp = Look { name: "Harp seal", kilos: 140, fur: (203, 203, 196), head: (86, 90, 100) }
+const ribbon = Look { name: "Ribbon seal", kilos: 90, fur: (61, 52, 52), head: (90, 76, 72) }
+const ringed = Look { name: "Ringed seal", kilos: 60, fur: (111, 127, 138), head: (131, 147, 157) }
+const pup = Look { name: "Pup", kilos: 30, fur: (255, 243, 217), head: (255, 250, 236) }
 
-const mixed_party: List<Guest> = [hooded, harp, harp, ribbon, ringed, pup, pup]
+const mixed_party: List<Look> = [hooded, harp, harp, ribbon, ringed, pup, pup]
 
 // The brief's rule, worked out afresh.
-fn plates_for(party: [Guest], game: Game) -> List<Plate?> {
+fn plates_for(party: [Look], game: Game) -> List<Plate?> {
   var free = game.sea.plates.filter(plate => plate.is_pancake()).sorted_by(plate => plate.kilos())
-  party.map(guest => free.remove(try free.find_where(plate => plate.kilos() >= guest.kilos)))
+  party.map(seal => free.remove(try free.find_where(plate => plate.kilos() >= seal.kilos)))
 }
 
 fn is_like(color: TestColor, wanted: (Int, Int, Int)) -> Bool {
@@ -141,16 +146,17 @@ test "in a mixed party, the panel and the canvas give each seal its own plate" {
   expect chosen.map(plate => plate is not none) == [false, false, false, true, true, true, true]
   expect (chosen[3]?.kilos() else 0) < (chosen[5]?.kilos() else 0)
 
-  expect tab.texts(css(".name")) == mixed_party.map(guest => guest.name)
-  expect tab.texts(css(".weight")) == mixed_party.map(guest => "{guest.kilos} kg")
+  expect tab.texts(css(".name")) == mixed_party.map(seal => seal.name)
+  expect tab.texts(css(".weight")) == mixed_party.map(seal => "{seal.kilos} kg")
   expect tab.texts(css(".place")) == rows_of(chosen, "left swimming")
   expect tab.texts(css(".placed .name")) == ["Ribbon seal", "Ringed seal", "Pup", "Pup"]
   expect tab.is_visible("3 seals are still swimming") and tab.count(css(".goals .won")) == 0
 
+  camera = camera_over(tab, game.sea.plates)
   for plate in game.sea.plates {
-    color = color_over(tab, game, plate.outline.center)
+    color = color_over(tab, camera, plate.outline.center)
     resting = chosen.find_where(other => other?.id == plate.id).map(turn => mixed_party[turn].name)
-    expect mixed_party.first_where(guest => is_like(color, guest.fur))?.name == resting
+    expect mixed_party.first_where(seal => is_like(color, seal.fur))?.name == resting
   }
 }
 
@@ -168,10 +174,11 @@ test "during play, a mixed party's places have their own seals' faces" {
   expect chosen.map(plate => plate is not none) == [false, true, true, true, true, true, true]
 
   expect tab.texts(css(".place")) == rows_of(chosen, "no place yet")
-  for turn, guest in mixed_party {
+  camera = camera_over(tab, game.sea.plates)
+  for turn, seal in mixed_party {
     plate = chosen[turn] else continue
     brow = ice.pose_of(plate, game.sea.swell, 0.0).center - point(0.0, 9.5)
-    expect is_like(color_over(tab, game, brow), guest.head)
+    expect is_like(color_over(tab, camera, brow), seal.head)
   }
 }
 
@@ -188,26 +195,20 @@ test "in a season, each seal lies on its own plate, and gold rings go round free
 
   // A seal takes a moment to reach its plate, so none may have just slipped.
   expect game.colony == season.played(42, calm: 12, swell: 31).colony
-  (plates, swell) = (game.sea.plates, game.sea.swell)
-  guests = [ringed, ringed, pup]
-  expect game.colony.guests.map(guest => guest.seal.kilos) == guests.map(guest => guest.kilos)
+  (plates, swell, camera) = (game.sea.plates, game.sea.swell, camera_over(tab, game.sea.plates))
+  looks = [ringed, ringed, pup]
+  expect game.colony.guests.map(guest => guest.seal.kilos) == looks.map(seal => seal.kilos)
 
   for plate in plates {
     center = ice.pose_of(plate, swell, 0.0).center
     resting = game.colony.guests.find_where(guest => guest.plate() == plate.id)
     if resting is some(at) {
-      expect is_like(color_among(tab, plates, center), guests[at].fur)
+      expect is_like(color_over(tab, camera, center), looks[at].fur)
     }
 
-    corners = plate.outline.corners
-    golden = [0, 1, 2].count(third => {
-      corner = corners[third * corners.size / 3]
-      color = color_among(tab, plates, center + corner - plate.outline.center)
-      color.r > color.b + 60
-    })
-
     is_chosen = game.prospects().any(fate => fate is :resting(berth) and berth.plate == plate.id)
-    expect (golden >= 2) == is_chosen and not (is_chosen and resting is not none)
+    expect has_gold_ring(tab, camera, plate, center) == is_chosen
+    expect not (is_chosen and resting is not none)
   }
 }
 
@@ -219,10 +220,7 @@ fn colors_along(
   to: Point,
   count: Int,
 ) -> List<TestColor> {
-  List.filled_by(count, step => {
-    pixel = camera.center + from.mix(to, F64(step) / F64(count)) * camera.zoom
-    tab.color_at(css("canvas"), pixel.x, pixel.y)
-  })
+  List.filled_by(count, step => color_over(tab, camera, from.mix(to, F64(step) / F64(count))))
 }
 
 // Whether dark and pale take turns just inside its rim.
