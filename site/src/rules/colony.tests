@@ -64,7 +64,7 @@ test "a lost seal is told of a rough plate that was large enough, but not of a t
   expect colony.guests[1..].map(guest => guest.fate) == [:lost(:too_small), :lost(:not_pancakes)]
 }
 
-// The ticket's rules, with a list for each fate and a running score.
+// A colony's rules, with a list for each fate and a running score.
 data Rester { seal: Seal, party: Int, leaves_at: Int, plate: Int = -1, points: Int = 0 }
 data Model { resting: List<Rester> = [], lost: List<(Seal, Int, Loss)> = [], score: Int = 0 }
 

@@ -22,7 +22,7 @@ fn is_borne(guest: Guest, season: Season) -> Bool {
   })
 }
 
-// The warnings, worked out afresh from the ticket's words, and with no plate counted twice.
+// The warnings, worked out afresh from README.md's rules, and with no plate counted twice.
 fn expect_fair_warnings(season: Season) {
   (guests, plates) = (season.colony.guests, season.sea.plates)
   var counted = season.colony.taken()
